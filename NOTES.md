@@ -1,0 +1,18 @@
+# Notes
+
+## Open questions
+- **May a table be refused that would have worked?** The spec only says that harmful tables are
+  refused. The checks here are simple enough to explain, so they refuse a few harmless ones too.
+  The *first* character of the closing delimiter and of every escape has to be escaped, even where
+  escaping a later one would do, as with the `>` of `]]>`. And no spelling may begin as a numeric
+  escape does, even if the two agree, as with `&#39;` beside `&#…;`.
+- **Does "the rest" mean every character without a spelling?** It's taken to mean the rest of those
+  that need escaping, so a numeric escape lists the ranges that it's for.
+
+## Rules that must always hold
+1. What I encode decodes to exactly what I started with, whatever it holds.
+2. No content ends its quotation early or makes it run on, even if it begins or ends with part of
+   a delimiter or a fence.
+3. A table that could break rule 1 or 2 is refused before I can use it, and I'm told why.
+4. Malformed input never crashes my program. I'm told where its first fault is.
+5. For a given table, twice the text takes about twice the time, whatever the text is.

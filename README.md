@@ -1,0 +1,3 @@
+# quoting
+
+Declare an escaping scheme once, as a table, and get an encoder and a decoder that match.
