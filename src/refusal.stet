@@ -5,6 +5,14 @@ pub type Refusal =
   | empty_spelling(Char)
   // The first spelling is the second, or is how the second begins.
   | ambiguous_spellings(Text, Text)
+  // This character has two spellings, and the encoder would have to guess which to write.
+  | spelled_twice(Char)
+  // This escape begins with a character that isn't escaped, so content could look like it.
+  | imitable_escape(Text)
+  // The closing delimiter begins with this character, which isn't escaped.
+  | unescapable_delimiter(Char)
+  // The closing delimiter begins with this escape, and would be read as it.
+  | hidden_delimiter(Text)
 
 Refusal is Shown {
   fn text(self) -> Text {
@@ -15,6 +23,12 @@ Refusal is Shown {
       } else {
         "`{short}` and `{long}` are ambiguous, since one begins with the other"
       }
+      :spelled_twice(char) => "{char_name(char)} has two spellings, so make one of them an alias"
+      :imitable_escape(escape) =>
+        "content could imitate the escape `{escape}`, since its first character isn't escaped"
+      :unescapable_delimiter(char) =>
+        "content could close the quotation, since {char_name(char)} isn't escaped"
+      :hidden_delimiter(escape) => "the closing delimiter would be read as the escape `{escape}`"
     }
   }
 }

@@ -1,0 +1,44 @@
+// What a decoder reports about malformed input.
+
+import ./refusal { char_name }
+
+// The first fault in the input. `at` counts bytes from the start of the whole input.
+pub data Fault { at: Size, reason: Reason }
+
+pub type Reason =
+  // The input departs from the opening delimiter here.
+  | not_opened
+  // The input ends here, inside the quotation.
+  | not_closed
+  // This character has to be escaped, and isn't.
+  | unescaped(Char)
+  // What begins here starts like an escape, but the table has no such escape.
+  | unknown_escape
+  // The quotation has ended, and the input hasn't.
+  | trailing_text
+
+Fault is Shown {
+  fn text(self) -> Text {
+    problem = match @reason {
+      :not_opened => "expected the opening delimiter"
+      :not_closed => "the input ends before the closing delimiter"
+      :unescaped(char) => "{char_name(char)} has to be escaped"
+      :unknown_escape => "unknown or incomplete escape"
+      :trailing_text => "unexpected text after the closing delimiter"
+    }
+
+    "at byte {@at}: {problem}"
+  }
+}
+
+// Returns where `opening` ends, if it begins at `at`.
+pub fn pass_opening(input: Str, at: Size, opening: Str) -> Size fails Fault {
+  require input.is_boundary(at)
+
+  if input[at..].starts_with(opening) { return at + opening.size }
+  fail Fault { at: at + input[at..].common_prefix(opening).size, reason: :not_opened }
+}
+
+pub fn expect_end(input: Str, at: Size) fails Fault {
+  if at < input.size { fail Fault { at, reason: :trailing_text } }
+}
