@@ -13,6 +13,12 @@ pub type Refusal =
   | unescapable_delimiter(Char)
   // The closing delimiter begins with this escape, and would be read as it.
   | hidden_delimiter(Text)
+  // The numeric escape has no prefix to tell it from content.
+  | empty_prefix
+  // The numeric escape has neither a width nor a suffix that ends its digits.
+  | endless_number
+  // The numeric escape's width has no room for this number, which it has to write.
+  | too_few_digits(Size)
 
 Refusal is Shown {
   fn text(self) -> Text {
@@ -29,6 +35,9 @@ Refusal is Shown {
       :unescapable_delimiter(char) =>
         "content could close the quotation, since {char_name(char)} isn't escaped"
       :hidden_delimiter(escape) => "the closing delimiter would be read as the escape `{escape}`"
+      :empty_prefix => "the numeric escape needs a prefix"
+      :endless_number => "the numeric escape needs a width, or a suffix that starts with no digit"
+      :too_few_digits(number) => "the numeric escape's width has no room for the number {number}"
     }
   }
 }
