@@ -133,5 +133,5 @@ fn Escaper.pass_closing(self, input: Str, at: Size) -> Size fails Fault {
   }
 
   if not @close.is_empty() and input[at..].starts_with(@close) { return at + @close.size }
-  fail Fault { at, reason: if @leads.has(char) { :unknown_escape } else { :unescaped(char) } }
+  fail Fault { at, reason: if @leads.has(char) { :bad_escape } else { :unescaped(char) } }
 }

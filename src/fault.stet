@@ -13,7 +13,9 @@ pub type Reason =
   // This character has to be escaped, and isn't.
   | unescaped(Char)
   // What begins here starts like an escape, but the table has no such escape.
-  | unknown_escape
+  | bad_escape
+  // The number here is no character's, or the numbers after it don't complete one.
+  | not_a_character
   // The quotation has ended, and the input hasn't.
   | trailing_text
 
@@ -23,7 +25,8 @@ Fault is Shown {
       :not_opened => "expected the opening delimiter"
       :not_closed => "the input ends before the closing delimiter"
       :unescaped(char) => "{char_name(char)} has to be escaped"
-      :unknown_escape => "unknown or incomplete escape"
+      :bad_escape => "unknown or malformed escape"
+      :not_a_character => "this numeric escape doesn't spell a whole, valid character"
       :trailing_text => "unexpected text after the closing delimiter"
     }
 

@@ -19,6 +19,8 @@ pub type Refusal =
   | endless_number
   // The numeric escape's width has no room for this number, which it has to write.
   | too_few_digits(Size)
+  // A range's first character comes after its last.
+  | backward_range(Char, Char)
 
 Refusal is Shown {
   fn text(self) -> Text {
@@ -38,6 +40,7 @@ Refusal is Shown {
       :empty_prefix => "the numeric escape needs a prefix"
       :endless_number => "the numeric escape needs a width, or a suffix that starts with no digit"
       :too_few_digits(number) => "the numeric escape's width has no room for the number {number}"
+      :backward_range(first, last) => "{char_name(first)} to {char_name(last)} runs backward"
     }
   }
 }

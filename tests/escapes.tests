@@ -47,8 +47,8 @@ test "a fault is reported where the first one is" {
   expect escaper.decode("") fails Fault { at: 0, reason: :not_opened }
   expect escaper.decode(`"é\"`) fails Fault { at: 5, reason: :not_closed }
   expect escaper.decode(`"é€\q`) fails Fault { at: 3, reason: :unescaped('€') }
-  expect escaper.decode(`"é\q€`) fails Fault { at: 3, reason: :unknown_escape }
-  expect escaper.decode(`"\eur`) fails Fault { at: 1, reason: :unknown_escape }
+  expect escaper.decode(`"é\q€`) fails Fault { at: 3, reason: :bad_escape }
+  expect escaper.decode(`"\eur`) fails Fault { at: 1, reason: :bad_escape }
   expect escaper.decode(`"a"\q`) fails Fault { at: 3, reason: :trailing_text }
   expect Escaper(entities).decode("a<b") fails Fault { at: 1, reason: :unescaped('<') }
 }
