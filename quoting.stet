@@ -5,13 +5,20 @@
 
 pub module
 
+import ./src/char_set
 import ./src/escaper
 import ./src/fault
+import ./src/numerals
+import ./src/numeric
 import ./src/refusal
 import ./src/spellings
 
 pub type EscapeTable = escaper.EscapeTable
 pub type Escape = spellings.Escape
+pub type NumericEscape = numeric.NumericEscape
+pub type CharRange = char_set.CharRange
+pub type Digits = numerals.Digits
+pub type Unit = numeric.Unit
 pub type Escaper = escaper.Escaper
 
 pub type Refusal = refusal.Refusal

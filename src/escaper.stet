@@ -2,6 +2,8 @@
 
 import ./char_set { CharSet, char_at }
 import ./fault { Fault, expect_end, pass_opening }
+import ./numerals { Numerals }
+import ./numeric { Numeric, NumericEscape }
 import ./refusal { Refusal }
 import ./spellings { Escape, Spellings }
 
@@ -14,6 +16,8 @@ pub data EscapeTable {
   escapes: List<Escape> = [],
   // More spellings, which are read but never written, such as JSON's `\/`.
   aliases: List<Escape> = [],
+  // More characters to escape, by number. Any character may be read in this form.
+  numeric: NumericEscape? = none,
 }
 
 // The encoder and decoder for a table that has been checked.
@@ -27,13 +31,14 @@ pub type Escaper {
   escaped: CharSet,
   written: Map<Char, Text>,
   spellings: Spellings,
+  numeric: Numeric?,
   // The characters that escapes begin with, which only decide how a fault is described.
   leads: Set<Char>,
 }
 
 pub fn Escaper.new(table: EscapeTable) -> Escaper fails Refusal {
   written = spelling_of_each(table.escapes)
-  escaped = CharSet(written.keys(), [])
+  escaped = CharSet(written.keys(), table.numeric?.ranges else [])
   readable = table.escapes + table.aliases
   spellings = Spellings(readable)
   if char_at(table.close, 0) is some(first) and not escaped.has(first) {
@@ -46,7 +51,23 @@ pub fn Escaper.new(table: EscapeTable) -> Escaper fails Refusal {
     fail :hidden_delimiter(table.close.first_bytes(end))
   }
 
-  Escaper { open: table.open, close: table.close, escaped, written, spellings, leads }
+  numeric = table.numeric.map(form => Numeric(form))
+  if numeric?.numerals is some(numerals) {
+    leads.add(escaped_lead(numerals.prefix, escaped))
+    keep_apart(numerals, readable, table.close)
+  }
+
+  Escaper { open: table.open, close: table.close, escaped, written, spellings, numeric, leads }
+}
+
+// Refuses anything that could be taken for a number, or that a number could be taken for.
+fn keep_apart(numerals: Numerals, escapes: [Escape], close: Str) fails Refusal {
+  if numerals.begins_at(close, 0) { fail :hidden_delimiter(numerals.prefix) }
+  for escape in escapes {
+    if numerals.prefix.starts_with(escape.spelling) or numerals.begins_at(escape.spelling, 0) {
+      fail :ambiguous_with_number(escape.spelling)
+    }
+  }
 }
 
 fn spelling_of_each(escapes: [Escape]) -> Map<Char, Text> fails Refusal {
@@ -93,7 +114,9 @@ pub fn Escaper.encode_into(self, edit out: Text, text: Str) {
 }
 
 fn Escaper.write_escape(self, edit out: Text, char: Char) {
-  out.add(@written.get(char) else panic("every escaped character has a spelling"))
+  if @written.get(char) is some(spelling) { return out.add(spelling) }
+  numeric = @numeric else panic("an escaped character has a spelling, or is in a numeric range")
+  numeric.write(edit out, char)
 }
 
 // Returns the content of an input that's exactly one quotation.
@@ -121,7 +144,15 @@ pub fn Escaper.decode_at(self, input: Str, start: Size) -> (Text, Size) fails Fa
 }
 
 // If an escape begins at `at`, returns its character and where it ends.
-fn Escaper.read_escape(self, input: Str, at: Size) -> (Char, Size)? { @spellings.read(input, at) }
+fn Escaper.read_escape(self, input: Str, at: Size) -> (Char, Size)? fails Fault {
+  require at <= input.size
+
+  if @numeric is some(numeric) and numeric.numerals.begins_at(input, at) {
+    return numeric.read(input, at)
+  }
+
+  @spellings.read(input, at)
+}
 
 // Returns where the quotation ends, given a place that has neither plain text nor an escape.
 fn Escaper.pass_closing(self, input: Str, at: Size) -> Size fails Fault {

@@ -5,6 +5,8 @@ pub type Refusal =
   | empty_spelling(Char)
   // The first spelling is the second, or is how the second begins.
   | ambiguous_spellings(Text, Text)
+  // This spelling begins as a numeric escape does, or is how every numeric escape begins.
+  | ambiguous_with_number(Text)
   // This character has two spellings, and the encoder would have to guess which to write.
   | spelled_twice(Char)
   // This escape begins with a character that isn't escaped, so content could look like it.
@@ -31,6 +33,7 @@ Refusal is Shown {
       } else {
         "`{short}` and `{long}` are ambiguous, since one begins with the other"
       }
+      :ambiguous_with_number(spelling) => "`{spelling}` can't be told from a numeric escape"
       :spelled_twice(char) => "{char_name(char)} has two spellings, so make one of them an alias"
       :imitable_escape(escape) =>
         "content could imitate the escape `{escape}`, since its first character isn't escaped"

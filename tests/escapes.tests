@@ -1,4 +1,4 @@
-import quoting { Escape, EscapeTable, Escaper, Fault }
+import quoting { CharRange, Escape, EscapeTable, Escaper, Fault, NumericEscape }
 
 fn escape(char: Char, spelling: Str) -> Escape { Escape { char, spelling } }
 
@@ -24,7 +24,7 @@ test "only the table's characters are escaped" {
 }
 
 test "decoding undoes encoding" (text: Text) {
-  escaper = Escaper(each(backslashes, doubling, entities, EscapeTable {}))
+  escaper = Escaper(each(backslashes, with_octal, doubling, entities, EscapeTable {}))
   expect escaper.decode(escaper.encode(text)) == text
 }
 
@@ -78,6 +78,47 @@ test "an alias is held to the same rules" {
   expect Escaper(EscapeTable { ..entities, aliases: [escape('"', "quot")] }) fails :imitable_escape(
     "quot"
   )
+}
+
+const octal = NumericEscape {
+  ranges: [CharRange { first: '\u{0}', last: '\u{1f}' }, CharRange { first: 'é', last: '😀' }],
+  prefix: `\`,
+  digits: :octal,
+  width: 3,
+  unit: :utf8,
+}
+
+const with_octal = EscapeTable { ..backslashes, numeric: octal }
+
+test "a number is written only for a character that has no spelling" {
+  expect Escaper(with_octal).encode("\n\t1è€é") == `"\n\0111è\euro\303\251"`
+}
+
+test "a number is read for any character" {
+  expect Escaper(with_octal).decode(`"\101\012\042\303\2511"`) == "A\n\"é1"
+}
+
+test "a faulty number is reported where its character begins" {
+  escaper = Escaper(with_octal)
+  expect escaper.decode(`"a\018"`) fails Fault { at: 2, reason: :bad_escape }
+  expect escaper.decode(`"a\8"`) fails Fault { at: 2, reason: :bad_escape }
+  expect escaper.decode(`"a\303\q"`) fails Fault { at: 2, reason: :not_a_character }
+  expect escaper.decode(`"aé"`) fails Fault { at: 2, reason: :unescaped('é') }
+}
+
+test "a numeric escape has to stand apart from content, spellings and the delimiter" {
+  expect Escaper(EscapeTable { numeric: octal }) fails :imitable_escape(`\`)
+  expect Escaper(EscapeTable {
+    ..with_octal,
+    aliases: [escape('\u{0}', `\0`)],
+  }) fails :ambiguous_with_number(`\0`)
+
+  expect Escaper(EscapeTable {
+    ..backslashes,
+    numeric: NumericEscape { ..octal, prefix: `\nu` },
+  }) fails :ambiguous_with_number(`\n`)
+
+  expect Escaper(EscapeTable { ..with_octal, close: `\7` }) fails :hidden_delimiter(`\`)
 }
 
 test "a fault's message has its place and its reason" {
