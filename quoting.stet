@@ -1,13 +1,15 @@
 // Escaping and quoting from tables.
 //
-// An `Escaper` is the encoder and decoder for an `EscapeTable`. Making one fails with a `Refusal`
-// if its table is unsafe, and decoding fails with a `Fault` that says where the input is malformed.
+// An `Escaper` is the encoder and decoder for an `EscapeTable`. A `Fence` is the same for a
+// `FenceTable`, and wraps text without escaping it. Making either fails with a `Refusal` if its
+// table is unsafe, and decoding fails with a `Fault` that says where the input is malformed.
 
 pub module
 
 import ./src/char_set
 import ./src/escaper
 import ./src/fault
+import ./src/fence
 import ./src/numerals
 import ./src/numeric
 import ./src/refusal
@@ -20,6 +22,9 @@ pub type CharRange = char_set.CharRange
 pub type Digits = numerals.Digits
 pub type Unit = numeric.Unit
 pub type Escaper = escaper.Escaper
+
+pub type FenceTable = fence.FenceTable
+pub type Fence = fence.Fence
 
 pub type Refusal = refusal.Refusal
 pub type Fault = fault.Fault

@@ -23,6 +23,12 @@ pub type Refusal =
   | too_few_digits(Size)
   // A range's first character comes after its last.
   | backward_range(Char, Char)
+  // A fence has nothing to keep its marks apart from the content.
+  | no_separator
+  // A fence's mark is in `open_after`, `close_before` or `padding`, which keep the two apart.
+  | mark_in_separator(Char)
+  // A fence may have no marks, and has no `close_before` to end the content then.
+  | vanishing_fence
 
 Refusal is Shown {
   fn text(self) -> Text {
@@ -44,6 +50,10 @@ Refusal is Shown {
       :endless_number => "the numeric escape needs a width, or a suffix that starts with no digit"
       :too_few_digits(number) => "the numeric escape's width has no room for the number {number}"
       :backward_range(first, last) => "{char_name(first)} to {char_name(last)} runs backward"
+      :no_separator => "the fence needs padding, or both open_after and close_before"
+      :mark_in_separator(mark) =>
+        "the mark {char_name(mark)} can't be in open_after, close_before or padding"
+      :vanishing_fence => "the fence needs close_before, or at least one mark"
     }
   }
 }

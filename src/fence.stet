@@ -1,0 +1,131 @@
+// Wraps text as it is, in a fence that's chosen so that the text can't close it.
+
+import ./fault { Fault, expect_end, pass_opening }
+import ./refusal { Refusal }
+
+// A family of fences, as plain data. Both ends have a run of marks, of the same length:
+//
+//     open_before  marks  open_after  CONTENT  close_before  marks  close_after
+pub data FenceTable {
+  mark: Ascii,
+  min_marks: u8 = 1,
+  open_before: Text = "",
+  open_after: Text = "",
+  close_before: Text = "",
+  close_after: Text = "",
+  // Keeps the content from touching the marks, where `open_after` or `close_before` is empty. One
+  // goes on each side of content that needs it, and is taken off again by the decoder.
+  padding: Ascii? = none,
+}
+
+// The encoder and decoder for a family of fences that has been checked.
+pub type Fence { table: FenceTable }
+
+pub fn Fence.new(take table: FenceTable) -> Fence fails Refusal {
+  mark = table.mark
+  if table.open_after.has(mark) or table.close_before.has(mark) or table.padding == mark {
+    fail :mark_in_separator(Char(mark))
+  }
+
+  if table.padding is none and (table.open_after.is_empty() or table.close_before.is_empty()) {
+    fail :no_separator
+  }
+
+  if table.min_marks == 0 and table.close_before.is_empty() { fail :vanishing_fence }
+  Fence { table }
+}
+
+// Returns the text, unchanged, inside a fence that it can't close.
+pub fn Fence.encode(self, text: Str) -> Text {
+  var out = ""
+  @encode_into(edit out, text)
+  out
+}
+
+// Appends what `encode` returns to `out`.
+pub fn Fence.encode_into(self, edit out: Text, text: Str) {
+  padding = if @table.padding is some(pad) and needs_padding(text, @table.mark, pad) {
+    repeated(pad, 1)
+  } else {
+    ""
+  }
+
+  count = @marks_needed(text, not padding.is_empty())
+  out.add(@table.open_before + repeated(@table.mark, count) + @table.open_after + padding)
+  out.add(text)
+  out.add(padding + @closing(count))
+}
+
+// Empty content would join the two runs of marks, and content that already looks padded would lose
+// its ends.
+fn needs_padding(text: [u8], mark: u8, pad: u8) -> Bool {
+  text.is_empty() or text.first() == mark or text.last() == mark or is_padded(text, pad)
+}
+
+fn is_padded(text: [u8], pad: u8) -> Bool {
+  text.size >= 2 and text.first() == pad and text.last() == pad
+}
+
+// One more than the text's longest run, wherever that run is. A shorter fence might do for this
+// decoder, but not for Markdown, which lets a closing fence be indented, or longer.
+fn Fence.marks_needed(self, text: Str, has_padding: Bool) -> Size {
+  if @table.min_marks == 0 and not has_padding and not text.bytes.has(@table.close_before[0]) {
+    return 0
+  }
+
+  max(longest_run(text, @table.mark) + 1, @table.min_marks)
+}
+
+fn Fence.closing(self, count: Size) -> Text {
+  @table.close_before + repeated(@table.mark, count) + @table.close_after
+}
+
+// Returns the content of an input that's exactly one fenced text. It's a slice of the input.
+pub fn Fence.decode(self, input: Str) -> Str fails Fault {
+  from input
+
+  (text, end) = @decode_at(input, 0)
+  expect_end(input, end)
+  text
+}
+
+// Reads the fenced text that begins at byte `start`, and returns its content and where it ends,
+// which is after the first closing fence that has as many marks as the opening one.
+pub fn Fence.decode_at(self, input: Str, start: Size) -> (Str, Size) fails Fault {
+  from input
+  require input.is_boundary(start)
+
+  marks_start = pass_opening(input, start, @table.open_before)
+  marks_end = run_end(input, marks_start, @table.mark)
+  count = marks_end - marks_start
+  if count < @table.min_marks { fail Fault { at: marks_end, reason: :not_opened } }
+  body_start = pass_opening(input, marks_end, @table.open_after)
+
+  closing = @closing(count)
+  rest = input[body_start..]
+  size = rest.find_bytes(closing) else fail Fault { at: input.size, reason: :not_closed }
+  (unpadded(rest[..size], @table.padding), body_start + size + closing.size)
+}
+
+fn unpadded(body: Str, padding: Ascii?) -> Str {
+  if padding is some(pad) and is_padded(body, pad) { body[1..body.size - 1] } else { body }
+}
+
+fn repeated(byte: Ascii, count: Size) -> Text { Text.of(List.filled(count, byte)) }
+
+fn longest_run(text: [u8], mark: u8) -> Size {
+  var longest: Size = 0, at: Size = 0
+  while at < text.size {
+    start = at + text[at..].find_or_end(mark)
+    at = run_end(text, start, mark)
+    longest = max(longest, at - start)
+  }
+
+  longest
+}
+
+fn run_end(text: [u8], start: Size, mark: u8) -> Size {
+  var end = start
+  while end < text.size and text[end] == mark { end += 1 }
+  end
+}
