@@ -1,0 +1,76 @@
+// Tables for some common formats, to use as they are or to start your own from.
+
+pub module
+
+import ./quoting { CharRange, Escape, EscapeTable, FenceTable, NumericEscape }
+
+// A JSON string (RFC 8259). A lone surrogate is a fault, since no Text can hold one.
+pub const json: EscapeTable = EscapeTable {
+  open: `"`,
+  close: `"`,
+  escapes: [
+    Escape { char: '"', spelling: `\"` },
+    Escape { char: '\\', spelling: `\\` },
+    Escape { char: '\u{8}', spelling: `\b` },
+    Escape { char: '\u{c}', spelling: `\f` },
+    Escape { char: '\n', spelling: `\n` },
+    Escape { char: '\r', spelling: `\r` },
+    Escape { char: '\t', spelling: `\t` },
+  ],
+  aliases: [Escape { char: '/', spelling: `\/` }],
+  numeric: NumericEscape {
+    ranges: [CharRange { first: '\u{0}', last: '\u{1f}' }],
+    prefix: `\u`,
+    digits: :lower_hex,
+    width: 4,
+    unit: :utf16,
+  },
+}
+
+// A quoted CSV field (RFC 4180).
+pub const csv: EscapeTable = EscapeTable {
+  open: `"`,
+  close: `"`,
+  escapes: [Escape { char: '"', spelling: `""` }],
+}
+
+// One word for a POSIX shell, in single quotes. No shell word can hold U+0000.
+pub const shell: EscapeTable = EscapeTable {
+  open: "'",
+  close: "'",
+  escapes: [Escape { char: '\'', spelling: `'\''` }],
+}
+
+// A segment of a URL's path or a value in its query, with all but the unreserved characters of
+// RFC 3986 escaped.
+pub const url_component: EscapeTable = EscapeTable {
+  numeric: NumericEscape {
+    ranges: [
+      CharRange { first: '\u{0}', last: ',' },
+      CharRange { first: '/', last: '/' },
+      CharRange { first: ':', last: '@' },
+      CharRange { first: '[', last: '^' },
+      CharRange { first: '`', last: '`' },
+      CharRange { first: '{', last: '}' },
+      CharRange { first: '\u{7f}', last: '\u{10ffff}' },
+    ],
+    prefix: "%",
+    width: 2,
+    unit: :utf8,
+  },
+}
+
+// A Markdown code block, to be put on lines of its own and not indented. The newline before the
+// closing fence is always added, so content that ends with one shows a blank last line.
+pub fn markdown_block(language: Str = "") -> FenceTable {
+  FenceTable { mark: '`', min_marks: 3, open_after: "{language}\n", close_before: "\n" }
+}
+
+// A raw string in Rust. Rust's own compiler takes at most 255 marks, and keeps no carriage return.
+pub const rust_raw: FenceTable = FenceTable {
+  mark: '#',
+  min_marks: 0,
+  open_before: "r",
+  open_after: `"`,
+  close_before: `"`,
+}
