@@ -1,0 +1,129 @@
+// Tries every small table over a tiny alphabet, where spellings, delimiters and content overlap in
+// every way. Each table that's accepted has to keep its promises on every short text.
+
+import quoting { CharRange, Escape, EscapeTable, Escaper, Fence, FenceTable, NumericEscape }
+
+fn texts_up_to(size: Size, alphabet: Str) -> List<Text> {
+  var texts: List<Text> = [""]
+  for _ in 0..size {
+    texts = [""] + texts.flat_map(text => alphabet.char_list().map(char => "{text}{char}"))
+  }
+
+  texts
+}
+
+// Every piece of text that the table gives a meaning to, for input over "aé1".
+fn pieces_of(table: EscapeTable) -> List<Escape> {
+  var pieces = table.escapes + table.aliases
+  if table.numeric is some(form) {
+    pieces.push(Escape { char: '\u{1}', spelling: "{form.prefix}1" })
+  }
+
+  for char in "aé1".chars {
+    if table.escapes.all(row => row.char != char) {
+      pieces.push(Escape { char, spelling: "{char}" })
+    }
+  }
+
+  pieces
+}
+
+type Outcome = content(Text) | fault_at(Int)
+
+// The model of a decoder, for a table with no opening delimiter. It takes pieces while it can, and
+// then what's left has to be the closing delimiter.
+fn model_decode(pieces: [Escape], close: Str, input: Str) -> Outcome {
+  var content = "", at = 0
+  while pieces.first_where(piece => input[at..].starts_with(piece.spelling)) is some(piece) {
+    if pieces.any(other => other != piece and input[at..].starts_with(other.spelling)) {
+      panic("an accepted table has two readings of {input}")
+    }
+
+    content.push_char(piece.char)
+    at += piece.spelling.size
+  }
+
+  if input[at..] == close { return :content(content) }
+  :fault_at(if input[at..].starts_with(close) { at + close.size } else { at })
+}
+
+fn small_escape_tables() -> List<EscapeTable> {
+  short = texts_up_to(2, "aé1")
+  var numerics: List<NumericEscape?> = [none], tables = List<EscapeTable>()
+  for prefix in ["a", "é", "aé"] {
+    ranges: List<CharRange> = [CharRange { first: '\u{1}', last: '\u{1}' }]
+    numerics.push(NumericEscape { ranges, prefix, digits: :octal, width: 1 })
+  }
+
+  for close in short {
+    for numeric in numerics {
+      for first in short {
+        table = EscapeTable { close, numeric, escapes: [Escape { char: 'a', spelling: first }] }
+        tables.push(table)
+        for second in short {
+          row = Escape { char: 'é', spelling: second }
+          tables.push(EscapeTable { ..table, escapes: table.escapes + [row] })
+          tables.push(EscapeTable { ..table, aliases: [row] })
+        }
+      }
+    }
+  }
+
+  tables
+}
+
+test "every small table of escapes is refused, or round-trips and finds the model's faults" {
+  contents = texts_up_to(3, "aé1\u{1}")
+  inputs = texts_up_to(4, "aé1")
+  var accepted = 0
+  for table in small_escape_tables() {
+    escaper = Escaper(table) catch _ { continue }
+    accepted += 1
+    for text in contents { expect escaper.decode(escaper.encode(text)) == text }
+
+    pieces = pieces_of(table)
+    for input in inputs {
+      outcome = Outcome.content(escaper.decode(input)) catch fault { Outcome.fault_at(fault.at) }
+      expect outcome == model_decode(pieces, table.close, input)
+    }
+  }
+
+  expect accepted == 735  // Refusing more tables would pass the rest of this test.
+}
+
+fn small_fence_tables() -> List<FenceTable> {
+  parts = ["", "#", "é", "#é", " "]
+  paddings: List<Ascii?> = [none, ' ', '#']
+  var tables = List<FenceTable>()
+  for min_marks in u8(0)..3 {
+    for padding in paddings {
+      for outer in parts {
+        for open_after in parts {
+          for close_before in parts {
+            table = FenceTable { mark: '#', min_marks, padding, open_after, close_before }
+            tables.push(FenceTable { ..table, open_before: outer, close_after: outer })
+          }
+        }
+      }
+    }
+  }
+
+  tables
+}
+
+test "every small family of fences is refused, or can't be closed early or late" {
+  contents = texts_up_to(4, "#é ")
+  var accepted = 0
+  for table in small_fence_tables() {
+    fence = Fence(table) catch _ { continue }
+    accepted += 1
+    for text in contents {
+      fenced = fence.encode(text)
+      for after in ["", "#", fenced] {
+        expect fence.decode_at(fenced + after, 0) == (text[..], fenced.size)
+      }
+    }
+  }
+
+  expect accepted == 180  // 12 without padding and 24 with it, for each of 5 outer parts.
+}
