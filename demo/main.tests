@@ -1,0 +1,21 @@
+import system { FakeLog, FakeStdout }
+
+test "the tour prints what it should" {
+  var stdout = FakeStdout.new()
+  code = with Console = edit stdout, Log = FakeLog.new() { main() }
+  expect code == 0
+  expect stdout.out.utf8_lossy().lines() == [
+    `[rows[0\]\x09ok]`,
+    "rows[0]\tok",
+    "malformed at byte 5: unknown or malformed escape",
+    "refused: content could close the quotation, since `)` isn't escaped",
+    `"12"" vinyl","jazz, live"`,
+    `the first field is 12" vinyl, and ends at byte 12`,
+    "````markdown",
+    "Run this:",
+    "```sh",
+    "make",
+    "```",
+    "````",
+  ]
+}
