@@ -1,6 +1,11 @@
 // Wraps text as it is, in a fence that's chosen so that the text can't close it.
 
+must only panic explicitly
+
+part proofs/fence
+
 import ./fault { Fault, expect_end, pass_opening }
+import ./proofs/bytes { parts_appear }
 import ./refusal { Refusal }
 
 // A family of fences, as plain data. Both ends have a run of marks, of the same length:
@@ -20,6 +25,10 @@ pub data FenceTable {
 
 // The encoder and decoder for a family of fences that has been checked.
 pub type Fence { table: FenceTable }
+  claim not @table.open_after.has(@table.mark) and not @table.close_before.has(@table.mark)
+  claim @table.padding != @table.mark
+  claim if @table.padding is none { @table.open_after.size > 0 and @table.close_before.size > 0 }
+  claim if @table.min_marks == 0 { @table.close_before.size > 0 }
 
 pub fn Fence.new(take table: FenceTable) -> Fence fails Refusal {
   mark = table.mark
@@ -37,6 +46,8 @@ pub fn Fence.new(take table: FenceTable) -> Fence fails Refusal {
 
 // Returns the text, unchanged, inside a fence that it can't close.
 pub fn Fence.encode(self, text: Str) -> Text {
+  claim result == @encoding(text)
+
   var out = ""
   @encode_into(edit out, text)
   out
@@ -44,6 +55,8 @@ pub fn Fence.encode(self, text: Str) -> Text {
 
 // Appends what `encode` returns to `out`.
 pub fn Fence.encode_into(self, edit out: Text, text: Str) {
+  claim out == old out + @encoding(text)
+
   padding = if @table.padding is some(pad) and needs_padding(text, @table.mark, pad) {
     repeated(pad, 1)
   } else {
@@ -69,6 +82,9 @@ fn is_padded(text: [u8], pad: u8) -> Bool {
 // One more than the text's longest run, wherever that run is. A shorter fence might do for this
 // decoder, but not for Markdown, which lets a closing fence be indented, or longer.
 fn Fence.marks_needed(self, text: Str, has_padding: Bool) -> Size {
+  claim never panics
+  claim terminates
+
   if @table.min_marks == 0 and not has_padding and not text.bytes.has(@table.close_before[0]) {
     return 0
   }
@@ -84,6 +100,10 @@ fn Fence.closing(self, count: Size) -> Text {
 pub fn Fence.decode(self, input: Str) -> Str fails Fault {
   from input
 
+  claim every text: Text {
+    if input == @encoding(text) { succeeds and result == text }
+  }
+
   (text, end) = @decode_at(input, 0)
   expect_end(input, end)
   text
@@ -94,6 +114,20 @@ pub fn Fence.decode(self, input: Str) -> Str fails Fault {
 pub fn Fence.decode_at(self, input: Str, start: Size) -> (Str, Size) fails Fault {
   from input
   require input.is_boundary(start)
+
+  claim every text: Text {
+    if appears_at(input, @encoding(text), start) {
+      succeeds and result.0 == text and result.1 == start + @encoding(text).size
+    }
+  }
+
+  prove every text: Text {
+    if appears_at(input, @encoding(text), start) {
+      @is_laid_out(input, start, @count_for(text), @body_for(text))
+    }
+  } by {
+    encoding_is_laid_out(self, input, start, text)
+  }
 
   marks_start = pass_opening(input, start, @table.open_before)
   marks_end = run_end(input, marks_start, @table.mark)
@@ -111,11 +145,23 @@ fn unpadded(body: Str, padding: Ascii?) -> Str {
   if padding is some(pad) and is_padded(body, pad) { body[1..body.size - 1] } else { body }
 }
 
-fn repeated(byte: Ascii, count: Size) -> Text { Text.of(List.filled(count, byte)) }
+fn repeated(byte: Ascii, count: Size) -> Text {
+  claim result == repeated_byte(byte, count)
+
+  Text.of(List.filled(count, byte))
+}
 
 fn longest_run(text: [u8], mark: u8) -> Size {
+  claim result <= text.size
+  claim every first in 0..text.size { not has_run(text, mark, first, result + 1) }
+
   var longest: Size = 0, at: Size = 0
   while at < text.size {
+    decreases text.size - at
+    invariant longest <= at <= text.size
+    invariant at == 0 or at == text.size or text[at] != mark
+    invariant every first in 0..at { not has_run(text, mark, first, longest + 1) }
+
     start = at + text[at..].find_or_end(mark)
     at = run_end(text, start, mark)
     longest = max(longest, at - start)
@@ -125,7 +171,44 @@ fn longest_run(text: [u8], mark: u8) -> Size {
 }
 
 fn run_end(text: [u8], start: Size, mark: u8) -> Size {
+  require start <= text.size
+
+  claim start <= result <= text.size and (result == text.size or text[result] != mark)
+  claim every at in start..result { text[at] == mark }
+
   var end = start
   while end < text.size and text[end] == mark { end += 1 }
   end
+}
+
+// The claims above are in terms of these definitions.
+
+// What the encoder writes for a text.
+pub spec fn Fence.encoding(self, text: Str) -> [u8] { @wrapped(@count_for(text), @body_for(text)) }
+
+spec fn Fence.wrapped(self, count: Int, body: [u8]) -> [u8] {
+  marks = repeated_byte(@table.mark, count)
+  @table.open_before.bytes + marks + @table.open_after.bytes + body + @closing_for(count)
+}
+
+spec fn Fence.closing_for(self, count: Int) -> [u8] {
+  @table.close_before.bytes + repeated_byte(@table.mark, count) + @table.close_after.bytes
+}
+
+spec fn Fence.pads(self, text: Str) -> Bool {
+  @table.padding is some(pad) and needs_padding(text, @table.mark, pad)
+}
+
+spec fn Fence.count_for(self, text: Str) -> Int { @marks_needed(text, @pads(text)) }
+
+spec fn Fence.body_for(self, text: Str) -> [u8] {
+  if @table.padding is some(pad) and @pads(text) {
+    [u8(pad)] + text.bytes + [u8(pad)]
+  } else {
+    text.bytes
+  }
+}
+
+spec fn has_run(text: [u8], mark: u8, first: Int, size: Int) -> Bool {
+  0 <= first and first + size <= text.size and every at in first..first + size { text[at] == mark }
 }
