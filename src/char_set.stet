@@ -10,8 +10,15 @@ pub type CharSet {
   wide_chars: Set<Char>,
   wide_ranges: List<CharRange>,
 }
+  claim every byte: u8 {
+    @other_ascii.has(byte) == (byte < 128 and not @ascii.has(byte))
+  }
 
 pub fn CharSet.new(chars: [Char], ranges: [CharRange]) -> CharSet {
+  claim every char: Char {
+    result.has(char) == (chars.has(char) or is_in_ranges(char, ranges))
+  }
+
   ascii = ascii_set_where(byte => chars.has(Char(byte)) or is_in_ranges(Char(byte), ranges))
   CharSet {
     ascii,
@@ -21,7 +28,7 @@ pub fn CharSet.new(chars: [Char], ranges: [CharRange]) -> CharSet {
   }
 }
 
-fn is_in_ranges(char: Char, ranges: [CharRange]) -> Bool {
+pub fn is_in_ranges(char: Char, ranges: [CharRange]) -> Bool {
   ranges.any(range => range.first <= char <= range.last)
 }
 
@@ -35,12 +42,20 @@ pub fn CharSet.has(self, char: Char) -> Bool {
 pub fn CharSet.find_or_end(self, text: Str, start: Size) -> Size {
   require text.is_boundary(start)
 
+  claim start <= result <= text.size and text.is_boundary(result)
+  claim result == text.size or @is_at(text, result)
+  claim every at in start..result { not @is_at(text, at) }
+
   if @wide_chars.is_empty() and @wide_ranges.is_empty() {
     return start + text.bytes[start..].find_in_or_end(@ascii)
   }
 
   var at = start
   loop {
+    decreases text.size - at
+    invariant start <= at <= text.size and text.is_boundary(at)
+    invariant every passed in start..at { not @is_at(text, passed) }
+
     at = text.bytes.skip(at, @other_ascii)
     char = char_at(text, at) else return at
     if @has(char) { return at }
@@ -52,6 +67,36 @@ pub fn CharSet.find_or_end(self, text: Str, start: Size) -> Size {
 pub fn char_at(text: Str, at: Size) -> Char? {
   require text.is_boundary(at)
 
+  claim result == char_in(text, at)
+  claim (result is none) == (at == text.size)
+  claim if result is some(char) {
+    at + char.utf8_size() <= text.size and text.is_boundary(at + char.utf8_size())
+  }
+
   var rest = text[at..]
   rest.next_char()
+}
+
+// The claims above are in terms of these definitions.
+
+// The character whose bytes begin at `at`, if one does.
+pub spec fn char_in(bytes: [u8], at: Int) -> Char? {
+  claim if result is some(char) {
+    0 <= at < bytes.size
+      and utf8_whole(bytes, at)
+      and Int(char) == utf8_point(bytes, at)
+      and char.utf8_size() == utf8_width(bytes[at])
+  }
+
+  claim (result is not none) == (0 <= at < bytes.size and utf8_whole(bytes, at))
+
+  if 0 <= at < bytes.size and utf8_whole(bytes, at) {
+    Char.of(u32(utf8_point(bytes, at)))
+  } else {
+    none
+  }
+}
+
+pub spec fn CharSet.is_at(self, bytes: [u8], at: Int) -> Bool {
+  char_in(bytes, at) is some(char) and @has(char)
 }

@@ -8,10 +8,36 @@ pub data Escape { char: Char, spelling: Text }
 // No spelling begins another, so at most one can match at any place. A match costs one lookup for
 // each size that spellings have, however many there are of that size.
 pub type Spellings { meanings: Map<List<u8>, Char>, sizes: List<Size> }
+  claim every spelling, _ in @meanings {
+    spelling.size > 0 and is_utf8(spelling) and @sizes.has(spelling.size)
+  }
+  claim every spelling, _ in @meanings {
+    every size in 0..spelling.size { not @meanings.has(spelling[..size]) }
+  }
 
 pub fn Spellings.new(escapes: [Escape]) -> Spellings fails Refusal {
+  claim if succeeds {
+    every escape in escapes { result.meaning(escape.spelling) == escape.char }
+  }
+
+  claim if succeeds {
+    every bytes: List<u8> {
+      if result.meaning(bytes) is not none {
+        any escape in escapes { escape.spelling.bytes == bytes }
+      }
+    }
+  }
+
   var meanings = Map<List<u8>, Char>(), sizes = List<Size>()
-  for escape in escapes {
+  for index, escape in escapes {
+    invariant every done in escapes[..index] { meanings.get(done.spelling.bytes) == done.char }
+    invariant every bytes, _ in meanings {
+      bytes.size > 0
+        and is_utf8(bytes)
+        and sizes.has(bytes.size)
+        and any done in escapes[..index] { done.spelling.bytes == bytes }
+    }
+
     spelling = escape.spelling
     if spelling.is_empty() { fail :empty_spelling(escape.char) }
     if meanings.get(spelling.bytes) is some(other) and other != escape.char {
@@ -35,11 +61,42 @@ pub fn Spellings.new(escapes: [Escape]) -> Spellings fails Refusal {
 
 // If a spelling begins at `at`, returns its character and the offset where it ends.
 pub fn Spellings.read(self, input: [u8], at: Size) -> (Char, Size)? {
+  require at <= input.size
+
+  claim if result is some((char, end)) {
+    at < end <= input.size and @meaning(input[at..end]) == char
+  }
+
+  claim every end in at..=input.size {
+    if @meaning(input[at..end]) is some(char) {
+      result is some(found) and found.0 == char and found.1 == end
+    }
+  }
+
   for size in @sizes {
     if size <= input.size - at and @meanings.get(input[at..at + size]) is some(char) {
+      proof only_match(self, input, at, at + size)
       return (char, at + size)
     }
   }
 
   none
+}
+
+// The character that some bytes spell, if they're exactly a spelling.
+pub spec fn Spellings.meaning(self, bytes: [u8]) -> Char? {
+  claim if result is not none { bytes.size > 0 and is_utf8(bytes) }
+
+  @meanings.get(bytes)
+}
+
+proof fn only_match(spellings: Spellings, input: [u8], at: Int, end: Int) {
+  require 0 <= at <= end <= input.size, spellings.meaning(input[at..end]) is not none
+
+  claim every other in at..=input.size {
+    if spellings.meaning(input[at..other]) is not none { other == end }
+  } by {
+    prove if other < end { input[at..other] == input[at..end][..other - at] }
+    prove if end < other { input[at..end] == input[at..other][..end - at] }
+  }
 }
