@@ -1,5 +1,8 @@
 // Writes and reads one number of a numeric escape, such as `\x1b` or `&#8364;`.
 
+part proofs/numerals
+
+import ./proofs/bytes { parts_appear }
 import ./refusal { Refusal }
 
 // How digits are written. Hexadecimal is read in either case.
@@ -12,10 +15,19 @@ pub table Digits | radix: Int | first_letter: Ascii {
 
 // A number has exactly `width` digits. Without a width, it has as many as come before the suffix.
 pub type Numerals { pub readonly prefix: Text, suffix: Text, digits: Digits, width: u8? }
+  claim @prefix.size > 0
+  claim if @width is none { @suffix.size > 0 and not is_digit_at(@suffix, 0, @digits) }
 
 // `largest` is the largest number that will be written.
 pub fn Numerals.new(prefix: Str, suffix: Str, digits: Digits, width: u8?, largest: Size) -> Numerals
     fails Refusal {
+  claim if succeeds { result.prefix == prefix }
+  claim if succeeds {
+    every number in 0..=largest { result.has_room_for(number) }
+  } by {
+    counts_rise(largest, digits)
+  }
+
   if prefix.is_empty() { fail :empty_prefix }
   if width is some(count) {
     if digit_count(largest, digits) > count { fail :too_few_digits(largest) }
@@ -27,6 +39,9 @@ pub fn Numerals.new(prefix: Str, suffix: Str, digits: Digits, width: u8?, larges
 }
 
 fn digit_count(number: Size, digits: Digits) -> Size {
+  decreases number
+  claim result == digits_needed(number, digits)
+
   if number < digits.radix { 1 } else { 1 + digit_count(number / digits.radix, digits) }
 }
 
@@ -35,12 +50,18 @@ fn is_digit_at(input: [u8], at: Int, digits: Digits) -> Bool {
 }
 
 pub fn Numerals.write(self, edit out: Text, number: Size) {
+  claim out == old out + @spelling(number)
+
   out.add(@prefix)
   write_digits(edit out, number, @digits, @width else 1)
   out.add(@suffix)
 }
 
+// allow(deep-input): it makes one call for each digit, and no number has more than 255.
 fn write_digits(edit out: Text, number: Size, digits: Digits, min_count: u8) {
+  decreases number + min_count
+  claim out == old out + digits_of(number, digits, min_count)
+
   if number >= digits.radix or min_count > 1 {
     write_digits(edit out, number / digits.radix, digits, max(min_count, 1) - 1)
   }
@@ -62,15 +83,68 @@ pub fn Numerals.begins_at(self, input: [u8], at: Size) -> Bool {
 pub fn Numerals.read(self, input: [u8], at: Size) -> (Size, Size)? {
   require at <= input.size
 
+  claim if result is some((_, end)) { at < end <= input.size }
+  claim if result is some((_, end)) and is_utf8(input) { input.is_boundary(end) }
+  claim every written: Size {
+    if @is_written_at(input, at, written) {
+      result is some(found) and found.0 == written and found.1 == at + @spelling(written).size
+    }
+  }
+
+  prove every written: Size {
+    if @is_written_at(input, at, written) { @is_laid_out(input, at, written) }
+  } by {
+    spelling_is_laid_out(self, input, at, written)
+  }
+
   if not input[at..].starts_with(@prefix) { return none }
   start = at + @prefix.size
   end = if @width is some(count) { start + count } else { digits_end(input, start, @digits) }
   number = try (try input.slice(start, end)).parse_size_clamped(@digits.radix)
+  prove input[end - 1] == input[start..end][end - start - 1]
+  proof if is_utf8(input) { utf8_match(input, @suffix, end) }
   if input[end..].starts_with(@suffix) { (number, end + @suffix.size) } else { none }
 }
 
 fn digits_end(input: [u8], start: Size, digits: Digits) -> Size {
+  require start <= input.size
+
+  claim start <= result <= input.size and not is_digit_at(input, result, digits)
+  claim every at in start..result { is_digit_at(input, at, digits) }
+
   var end = start
   while is_digit_at(input, end, digits) { end += 1 }
   end
+}
+
+// The claims above are in terms of these definitions.
+
+// What's written for a number.
+pub spec fn Numerals.spelling(self, number: Int) -> [u8] {
+  @prefix.bytes + digits_of(number, @digits, @width else 1) + @suffix.bytes
+}
+
+pub spec fn Numerals.has_room_for(self, number: Int) -> Bool {
+  if @width is some(count) { digits_needed(number, @digits) <= count } else { true }
+}
+
+pub spec fn Numerals.is_written_at(self, input: [u8], at: Int, number: Int) -> Bool {
+  number >= 0 and @has_room_for(number) and appears_at(input, @spelling(number), at)
+}
+
+spec fn digits_needed(number: Int, digits: Digits) -> Int {
+  decreases number
+  claim 1 <= result <= max(number, 1)
+
+  if number < digits.radix { 1 } else { 1 + digits_needed(number / digits.radix, digits) }
+}
+
+spec fn digits_of(number: Int, digits: Digits, min_count: Int) -> [u8] {
+  decreases max(number, 0) + max(min_count, 0)
+
+  if number < 0 { return [] }
+  digit = number % digits.radix
+  last = u8(if digit < 10 { 48 + digit } else { Int(digits.first_letter) + digit - 10 })
+  if number < digits.radix and min_count <= 1 { return [last] }
+  digits_of(number / digits.radix, digits, max(min_count, 1) - 1) + [last]
 }

@@ -1,0 +1,73 @@
+// Why a number reads back.
+
+part of numerals
+
+proof fn counts_rise(largest: Int, digits: Digits) {
+  claim every number in 0..=largest {
+    digits_needed(number, digits) <= digits_needed(largest, digits)
+  } by {
+    count_rises(number, largest, digits)
+  }
+}
+
+proof fn count_rises(small: Int, large: Int, digits: Digits) {
+  require 0 <= small <= large
+  decreases large
+
+  claim digits_needed(small, digits) <= digits_needed(large, digits)
+
+  if small >= digits.radix {
+    count_rises(small / digits.radix, large / digits.radix, digits)
+  }
+}
+
+proof fn digits_read_back(number: Int, digits: Digits, min_count: Int) {
+  require number >= 0, min_count >= 0
+  decreases number + min_count
+
+  spec written = digits_of(number, digits, min_count)
+  claim written.size == max(min_count, digits_needed(number, digits))
+  claim every byte in written { digit_of(byte) < digits.radix }
+  claim value_of_digits(written, digits.radix) == number
+
+  if number >= digits.radix or min_count > 1 {
+    digits_read_back(number / digits.radix, digits, max(min_count, 1) - 1)
+  }
+}
+
+// What the reader will find, at each of its steps.
+spec fn Numerals.is_laid_out(self, input: [u8], at: Int, number: Int) -> Bool {
+  start = at + @prefix.size
+  end = at + @spelling(number).size - @suffix.size
+  appears_at(input, @prefix, at)
+    and start < end
+    and appears_at(input, @suffix, end)
+    and (every index in start..end { digit_of(input[index]) < @digits.radix })
+    and value_of_digits(input[start..end], @digits.radix) == number
+    and if @width is some(count) {
+      end == start + count
+    } else {
+      end < input.size and digit_of(input[end]) >= @digits.radix
+    }
+}
+
+proof fn spelling_is_laid_out(numerals: Numerals, input: [u8], at: Int, number: Int) {
+  require numerals.is_written_at(input, at, number)
+
+  claim numerals.is_laid_out(input, at, number)
+
+  written = digits_of(number, numerals.digits, numerals.width else 1)
+  start = at + numerals.prefix.size
+  digits_read_back(number, numerals.digits, numerals.width else 1)
+  parts_appear(input, numerals.prefix.bytes + written, numerals.suffix, at)
+  parts_appear(input, numerals.prefix, written, at)
+  prove input[start..start + written.size] == written
+}
+
+pub proof fn spelling_begins(numerals: Numerals, input: [u8], at: Size, number: Int) {
+  require numerals.is_written_at(input, at, number), input.size <= 1 << 48
+
+  claim at < input.size and numerals.begins_at(input, at)
+
+  spelling_is_laid_out(numerals, input, at, number)
+}
