@@ -1,8 +1,11 @@
 // Spells a character by number, for those that have no spelling of their own.
 
-import ./char_set { CharRange }
+part proofs/numeric
+
+import ./char_set { CharRange, char_at, char_in, is_in_ranges }
 import ./fault { Fault }
-import ./numerals { Digits, Numerals }
+import ./numerals { Digits, Numerals, spelling_begins }
+import ./proofs/bytes { parts_appear }
 import ./refusal { Refusal }
 
 // What the numbers count. `é` is the code point E9, and the UTF-8 bytes C3 and A9. UTF-16 is the
@@ -28,8 +31,16 @@ const low_surrogates = 0xdc00
 const first_paired = 0x1_0000
 
 pub fn Numeric.new(form: NumericEscape) -> Numeric fails Refusal {
+  claim if succeeds {
+    every char: Char {
+      if is_in_ranges(char, form.ranges) { result.can_write(char) }
+    }
+  }
+
   var largest: Size = 0
-  for range in form.ranges {
+  for index, range in form.ranges {
+    invariant every done in form.ranges[..index] { largest_unit(done.last, form.unit) <= largest }
+
     if range.first > range.last { fail :backward_range(range.first, range.last) }
     largest = max(largest, largest_unit(range.last, form.unit))
   }
@@ -49,12 +60,19 @@ fn largest_unit(last: Char, unit: Unit) -> Size {
 }
 
 pub fn Numeric.write(self, edit out: Text, char: Char) {
+  claim out == old out + @spelling(char)
+
   point = Int(char)
   if @unit == :utf16 and point >= first_paired {
     @numerals.write(edit out, high_surrogates + (point - first_paired) / 0x400)
     @numerals.write(edit out, low_surrogates + point % 0x400)
   } else if @unit == :utf8 and point >= 0x80 {
-    for byte in "{char}".bytes { @numerals.write(edit out, byte) }
+    text = "{char}"
+    for index, byte in text.bytes {
+      invariant out + @spelled_bytes(text.bytes[index..]) == old out + @spelled_bytes(text)
+
+      @numerals.write(edit out, byte)
+    }
   } else {
     @numerals.write(edit out, point)
   }
@@ -64,6 +82,20 @@ pub fn Numeric.write(self, edit out: Text, char: Char) {
 // reported at the first.
 pub fn Numeric.read(self, input: [u8], at: Size) -> (Char, Size) fails Fault {
   require at <= input.size
+
+  claim if succeeds { at < result.1 <= input.size }
+  claim if succeeds and is_utf8(input) { input.is_boundary(result.1) }
+  claim every char: Char {
+    if @is_written_at(input, at, char) {
+      succeeds and result.0 == char and result.1 == at + @spelling(char).size
+    }
+  }
+
+  prove every char: Char {
+    if @is_written_at(input, at, char) { @is_laid_out(input, at, char) }
+  } by {
+    spelling_is_laid_out(self, input, at, char)
+  }
 
   (first, next) = @numerals.read(input, at) else fail Fault { at, reason: :bad_escape }
   found = if @unit == :utf16 and high_surrogates <= first < low_surrogates {
@@ -92,14 +124,81 @@ fn Numeric.finish_pair(self, input: [u8], at: Size, high: Size) -> (Char, Size)?
 fn Numeric.finish_utf8(self, input: [u8], at: Size, lead: Size) -> (Char, Size)? {
   require at <= input.size
 
+  claim if result is some((_, end)) { at <= end <= input.size }
+  claim if result is some((_, end)) and is_utf8(input) and input.is_boundary(at) {
+    input.is_boundary(end)
+  }
+
+  claim every char: Char {
+    if @continues(input, at, lead, char) {
+      result is some(found)
+        and found.0 == char
+        and found.1 == at + @spelled_bytes(bytes_of(char)[1..]).size
+    }
+  }
+
   var bytes = [try u8.of(lead), 0, 0, 0], end = at
   size = if lead < 0xe0 { 2 } else if lead < 0xf0 { 3 } else { 4 }
   for index in 1..size {
+    invariant at <= end <= input.size
+    invariant if is_utf8(input) and input.is_boundary(at) { input.is_boundary(end) }
+    invariant every char: Char {
+      if @continues(input, at, lead, char) {
+        size == bytes_of(char).size
+          and bytes[..index] == bytes_of(char)[..index]
+          and appears_at(input, @spelled_bytes(bytes_of(char)[index..]), end)
+          and end + @spelled_bytes(bytes_of(char)[index..]).size
+            == at + @spelled_bytes(bytes_of(char)[1..]).size
+      }
+    }
+
+    prove every char: Char {
+      if @continues(input, at, lead, char) { @has_first_byte(input, end, bytes_of(char)[index..]) }
+    } by {
+      first_byte_appears(self, input, end, bytes_of(char)[index..])
+    }
+
     (number, next) = try @numerals.read(input, end)
     bytes[index] = try u8.of(number)
     end = next
   }
 
-  (char, _) = try bytes[..size].decode_char(0)
-  (char, end)
+  (try char_at(try bytes[..size].utf8(), 0), end)
+}
+
+// The claims above are in terms of these definitions.
+
+// What's written for a character.
+pub spec fn Numeric.spelling(self, char: Char) -> [u8] {
+  point = Int(char)
+  if @unit == :utf16 and point >= 0x1_0000 {
+    @numerals.spelling(high_of(point)) + @numerals.spelling(low_of(point))
+  } else if @unit == :utf8 and point >= 0x80 {
+    @spelled_bytes(bytes_of(char))
+  } else {
+    @numerals.spelling(point)
+  }
+}
+
+spec fn high_of(point: Int) -> Int { 0xd800 + (point - 0x1_0000) / 0x400 }
+spec fn low_of(point: Int) -> Int { 0xdc00 + point % 0x400 }
+
+spec fn bytes_of(char: Char) -> [u8] {
+  claim result.size == char.utf8_size() and is_utf8(result) and char_in(result, 0) == char by {
+    utf8_one(Int(char))
+  }
+
+  utf8_of(Int(char))
+}
+
+spec fn Numeric.spelled_bytes(self, bytes: [u8]) -> [u8] {
+  if bytes.size == 0 { [] } else { @numerals.spelling(bytes[0]) + @spelled_bytes(bytes[1..]) }
+}
+
+pub spec fn Numeric.can_write(self, char: Char) -> Bool {
+  every number in 0..=largest_unit(char, @unit) { @numerals.has_room_for(number) }
+}
+
+pub spec fn Numeric.is_written_at(self, input: [u8], at: Int, char: Char) -> Bool {
+  @can_write(char) and appears_at(input, @spelling(char), at)
 }

@@ -1,0 +1,84 @@
+// Why a character's numbers read back.
+
+part of numeric
+
+// The rest of a character's UTF-8 is written at `at`, after its first byte `lead`.
+spec fn Numeric.continues(self, input: [u8], at: Int, lead: Int, char: Char) -> Bool {
+  Int(char) >= 0x80
+    and lead == bytes_of(char)[0]
+    and (every number in 0..=0xff { @numerals.has_room_for(number) })
+    and appears_at(input, @spelled_bytes(bytes_of(char)[1..]), at)
+}
+
+spec fn Numeric.has_first_byte(self, input: [u8], at: Int, bytes: [u8]) -> Bool {
+  bytes.size > 0
+    and @numerals.is_written_at(input, at, bytes[0])
+    and appears_at(input, @spelled_bytes(bytes[1..]), at + @numerals.spelling(bytes[0]).size)
+    and @spelled_bytes(bytes).size
+      == @numerals.spelling(bytes[0]).size + @spelled_bytes(bytes[1..]).size
+}
+
+proof fn first_byte_appears(numeric: Numeric, input: [u8], at: Int, bytes: [u8]) {
+  require bytes.size > 0, appears_at(input, numeric.spelled_bytes(bytes), at)
+  require numeric.numerals.has_room_for(bytes[0])
+
+  claim numeric.has_first_byte(input, at, bytes)
+
+  parts_appear(input, numeric.numerals.spelling(bytes[0]), numeric.spelled_bytes(bytes[1..]), at)
+}
+
+// What the reader will find, at each of its steps.
+spec fn Numeric.is_laid_out(self, input: [u8], at: Int, char: Char) -> Bool {
+  point = Int(char)
+  if @unit == :utf16 and point >= 0x1_0000 {
+    @numerals.is_written_at(input, at, high_of(point))
+      and @numerals.is_written_at(
+        input,
+        at + @numerals.spelling(high_of(point)).size,
+        low_of(point),
+      )
+  } else if @unit == :utf8 and point >= 0x80 {
+    lead = bytes_of(char)[0]
+    lead >= 0x80
+      and @has_first_byte(input, at, bytes_of(char))
+      and @continues(input, at + @numerals.spelling(lead).size, lead, char)
+  } else {
+    @numerals.is_written_at(input, at, point)
+  }
+}
+
+proof fn spelling_is_laid_out(numeric: Numeric, input: [u8], at: Int, char: Char) {
+  require numeric.is_written_at(input, at, char)
+
+  claim numeric.is_laid_out(input, at, char)
+
+  point = Int(char)
+  if numeric.unit == :utf16 and point >= 0x1_0000 {
+    parts_appear(
+      input,
+      numeric.numerals.spelling(high_of(point)),
+      numeric.numerals.spelling(low_of(point)),
+      at,
+    )
+  } else if numeric.unit == :utf8 and point >= 0x80 {
+    first_byte_appears(numeric, input, at, bytes_of(char))
+  }
+}
+
+pub proof fn number_begins(numeric: Numeric, input: Str, at: Size, char: Char) {
+  require numeric.is_written_at(input, at, char)
+
+  claim at < input.size and numeric.numerals.begins_at(input, at)
+
+  spelling_is_laid_out(numeric, input, at, char)
+  point = Int(char)
+  first = if numeric.unit == :utf16 and point >= 0x1_0000 {
+    high_of(point)
+  } else if numeric.unit == :utf8 and point >= 0x80 {
+    Int(bytes_of(char)[0])
+  } else {
+    point
+  }
+
+  spelling_begins(numeric.numerals, input, at, first)
+}
