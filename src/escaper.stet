@@ -1,9 +1,12 @@
 // Derives an encoder and a decoder from a table of escapes.
 
-import ./char_set { CharSet, char_at }
+part proofs/escaper
+
+import ./char_set { CharSet, char_at, char_in }
 import ./fault { Fault, expect_end, pass_opening }
 import ./numerals { Numerals }
-import ./numeric { Numeric, NumericEscape }
+import ./numeric { Numeric, NumericEscape, number_begins }
+import ./proofs/bytes { parts_appear }
 import ./refusal { Refusal }
 import ./spellings { Escape, Spellings }
 
@@ -35,6 +38,25 @@ pub type Escaper {
   // The characters that escapes begin with, which only decide how a fault is described.
   leads: Set<Char>,
 }
+  claim every char, spelling in @written { @spellings.meaning(spelling) == char }
+  claim every char: Char {
+    if @escaped.has(char) {
+      @written.has(char) or @numeric is some(form) and form.can_write(char)
+    }
+  }
+  claim @close.is_empty() or @escaped.is_at(@close, 0)
+  claim every bytes: List<u8> {
+    if @spellings.meaning(bytes) is not none {
+      @escaped.is_at(bytes, 0) and not @close.bytes.starts_with(bytes)
+    }
+  }
+  claim if @numeric is some(form) {
+    @escaped.is_at(form.numerals.prefix, 0)
+      and not form.numerals.begins_at(@close, 0)
+      and every bytes: List<u8> {
+        if @spellings.meaning(bytes) is not none { stands_apart(bytes, form.numerals) }
+      }
+  }
 
 pub fn Escaper.new(table: EscapeTable) -> Escaper fails Refusal {
   written = spelling_of_each(table.escapes)
@@ -46,9 +68,20 @@ pub fn Escaper.new(table: EscapeTable) -> Escaper fails Refusal {
   }
 
   var leads = Set<Char>()
-  for escape in readable { leads.add(escaped_lead(escape.spelling, escaped)) }
+  for index, escape in readable {
+    invariant every done in readable[..index] { escaped.is_at(done.spelling, 0) }
+
+    leads.add(escaped_lead(escape.spelling, escaped))
+  }
+
   if spellings.read(table.close, 0) is some((_, end)) {
     fail :hidden_delimiter(table.close.first_bytes(end))
+  }
+
+  prove every escape in readable { not table.close.starts_with(escape.spelling) } by {
+    prove if table.close.starts_with(escape.spelling) {
+      table.close.bytes[0..escape.spelling.size] == escape.spelling.bytes
+    }
   }
 
   numeric = table.numeric.map(form => Numeric(form))
@@ -62,15 +95,28 @@ pub fn Escaper.new(table: EscapeTable) -> Escaper fails Refusal {
 
 // Refuses anything that could be taken for a number, or that a number could be taken for.
 fn keep_apart(numerals: Numerals, escapes: [Escape], close: Str) fails Refusal {
+  claim if succeeds { not numerals.begins_at(close, 0) }
+  claim if succeeds {
+    every escape in escapes { stands_apart(escape.spelling, numerals) }
+  }
+
   if numerals.begins_at(close, 0) { fail :hidden_delimiter(numerals.prefix) }
   for escape in escapes {
-    if numerals.prefix.starts_with(escape.spelling) or numerals.begins_at(escape.spelling, 0) {
-      fail :ambiguous_with_number(escape.spelling)
-    }
+    if not stands_apart(escape.spelling, numerals) { fail :ambiguous_with_number(escape.spelling) }
   }
 }
 
+fn stands_apart(spelling: [u8], numerals: Numerals) -> Bool {
+  not numerals.prefix.bytes.starts_with(spelling) and not numerals.begins_at(spelling, 0)
+}
+
 fn spelling_of_each(escapes: [Escape]) -> Map<Char, Text> fails Refusal {
+  claim if succeeds {
+    every char, spelling in result {
+      any escape in escapes { escape.char == char and escape.spelling == spelling }
+    }
+  }
+
   var written = Map<Char, Text>()
   for escape in escapes {
     if written.get(escape.char) is some(other) and other != escape.spelling {
@@ -86,12 +132,16 @@ fn spelling_of_each(escapes: [Escape]) -> Map<Char, Text> fails Refusal {
 // Returns the character that an escape begins with. Unless that's escaped, content could imitate
 // the escape.
 fn escaped_lead(escape: Str, escaped: CharSet) -> Char fails Refusal {
+  claim succeeds == escaped.is_at(escape, 0)
+
   if char_at(escape, 0) is some(lead) and escaped.has(lead) { return lead }
   fail :imitable_escape(escape)
 }
 
 // Returns the text, escaped and between the delimiters.
 pub fn Escaper.encode(self, text: Str) -> Text {
+  claim result == @encoding(text)
+
   var out = ""
   out.reserve(@open.size + text.size + @close.size)
   @encode_into(edit out, text)
@@ -100,10 +150,17 @@ pub fn Escaper.encode(self, text: Str) -> Text {
 
 // Appends what `encode` returns to `out`.
 pub fn Escaper.encode_into(self, edit out: Text, text: Str) {
+  claim out == old out + @encoding(text)
+
   out.add(@open)
   var at: Size = 0
   loop {
+    decreases text.size - at
+    invariant at <= text.size and text.is_boundary(at)
+    invariant out + @body_from(text, at) == old out + @open + @body_from(text, 0)
+
     stop = @escaped.find_or_end(text, at)
+    proof plain_run_is_copied(self, text, at, stop)
     out.add(text[at..stop])
     char = char_at(text, stop) else break
     @write_escape(edit out, char)
@@ -114,6 +171,9 @@ pub fn Escaper.encode_into(self, edit out: Text, text: Str) {
 }
 
 fn Escaper.write_escape(self, edit out: Text, char: Char) {
+  proved require @escaped.has(char)
+  claim out == old out + @escape_of(char)
+
   if @written.get(char) is some(spelling) { return out.add(spelling) }
   numeric = @numeric else panic("an escaped character has a spelling, or is in a numeric range")
   numeric.write(edit out, char)
@@ -121,6 +181,10 @@ fn Escaper.write_escape(self, edit out: Text, char: Char) {
 
 // Returns the content of an input that's exactly one quotation.
 pub fn Escaper.decode(self, input: Str) -> Text fails Fault {
+  claim every original: Text {
+    if input == @encoding(original) { succeeds and result == original }
+  }
+
   (text, end) = @decode_at(input, 0)
   expect_end(input, end)
   text
@@ -133,9 +197,46 @@ pub fn Escaper.decode(self, input: Str) -> Text fails Fault {
 pub fn Escaper.decode_at(self, input: Str, start: Size) -> (Text, Size) fails Fault {
   require input.is_boundary(start)
 
+  claim every original: Text {
+    if @is_written_at(input, start, original) {
+      succeeds and result.0 == original and result.1 == start + @encoding(original).size
+    }
+  }
+
+  prove every original: Text {
+    if @is_written_at(input, start, original) {
+      appears_at(input, @open, start)
+        and @remains(input, start + @open.size, start + @encoding(original).size, original, "")
+    }
+  } by {
+    all_remains(self, input, start, original)
+  }
+
   var text = "", at = pass_opening(input, start, @open)
   loop {
+    decreases input.size - at
+    invariant start <= at <= input.size and input.is_boundary(at)
+    invariant every original: Text {
+      if @is_written_at(input, start, original) {
+        @remains(input, at, start + @encoding(original).size, original, text)
+      }
+    }
+
     stop = @escaped.find_or_end(input, at)
+    prove every original: Text {
+      if @is_written_at(input, start, original) {
+        @stops(
+          input,
+          stop,
+          start + @encoding(original).size,
+          original,
+          text.bytes + input.bytes[at..stop],
+        )
+      }
+    } by {
+      plain_run_is_read(self, input, at, stop, start + @encoding(original).size, original, text)
+    }
+
     text.add(input[at..stop])
     (char, end) = @read_escape(input, stop) else return (text, @pass_closing(input, stop))
     text.push_char(char)
@@ -147,16 +248,41 @@ pub fn Escaper.decode_at(self, input: Str, start: Size) -> (Text, Size) fails Fa
 fn Escaper.read_escape(self, input: Str, at: Size) -> (Char, Size)? fails Fault {
   require at <= input.size
 
+  claim if succeeds and result is some((_, end)) {
+    at < end <= input.size and input.is_boundary(end)
+  }
+
+  claim if @closes_at(input, at) { succeeds and result is none }
+  claim every char: Char {
+    if @is_escape_at(input, at, char) {
+      succeeds
+        and result is some(found)
+        and found.0 == char
+        and found.1 == at + @escape_of(char).size
+    }
+  }
+
+  proof closing_is_no_escape(self, input, at)
+  prove every char: Char {
+    if @is_escape_at(input, at, char) { @is_read_as_written(input, at, char) }
+  } by {
+    escape_is_read_as_written(self, input, at, char)
+  }
+
   if @numeric is some(numeric) and numeric.numerals.begins_at(input, at) {
     return numeric.read(input, at)
   }
 
-  @spellings.read(input, at)
+  (char, end) = try @spellings.read(input, at)
+  proof utf8_match(input, input.bytes[at..end], at)
+  (char, end)
 }
 
 // Returns where the quotation ends, given a place that has neither plain text nor an escape.
 fn Escaper.pass_closing(self, input: Str, at: Size) -> Size fails Fault {
   require input.is_boundary(at)
+
+  claim if @closes_at(input, at) { succeeds and result == at + @close.size }
 
   char = char_at(input, at) else {
     if @close.is_empty() { return at }
@@ -165,4 +291,48 @@ fn Escaper.pass_closing(self, input: Str, at: Size) -> Size fails Fault {
 
   if not @close.is_empty() and input[at..].starts_with(@close) { return at + @close.size }
   fail Fault { at, reason: if @leads.has(char) { :bad_escape } else { :unescaped(char) } }
+}
+
+// The claims above are in terms of these definitions.
+
+// What the encoder writes for a text.
+pub spec fn Escaper.encoding(self, text: Str) -> [u8] {
+  @open.bytes + @body_from(text, 0) + @close.bytes
+}
+
+// The text from `at` on, with each escaped character replaced.
+spec fn Escaper.body_from(self, text: [u8], at: Int) -> [u8] {
+  decreases max(text.size - at, 0)
+
+  char = char_in(text, at) else return []
+  next = at + char.utf8_size()
+  (if @escaped.has(char) { @escape_of(char) } else { text[at..next] }) + @body_from(text, next)
+}
+
+spec fn Escaper.escape_of(self, char: Char) -> [u8] {
+  if @written.get(char) is some(spelling) { return spelling.bytes }
+  if @numeric is some(form) { form.spelling(char) } else { [] }
+}
+
+// Whether a byte may follow a quotation. It may unless it makes the closing delimiter into the
+// start of an escape, as a second quote does in CSV.
+pub spec fn Escaper.may_precede(self, next: u8) -> Bool {
+  longer = @close.bytes + [next]
+  @close.size > 0
+    and (every bytes: List<u8> {
+      if @spellings.meaning(bytes) is not none { not bytes.starts_with(longer) }
+    })
+    and if @numeric is some(form) {
+      not form.numerals.prefix.bytes.starts_with(longer) and form.numerals.prefix != @close
+    } else {
+      true
+    }
+}
+
+spec fn Escaper.may_end_at(self, input: [u8], end: Int) -> Bool {
+  end == input.size or 0 <= end < input.size and @may_precede(input[end])
+}
+
+pub spec fn Escaper.is_written_at(self, input: [u8], start: Int, text: Str) -> Bool {
+  appears_at(input, @encoding(text), start) and @may_end_at(input, start + @encoding(text).size)
 }

@@ -1,0 +1,197 @@
+// Why decoding undoes encoding, for every table that's accepted.
+
+part of escaper
+
+// Valid text has a whole character at each boundary but the last, and it ends at the next one.
+proof fn char_is_whole(text: Str, at: Int) {
+  require 0 <= at < text.size, text.is_boundary(at)
+
+  claim char_in(text, at) is some(char)
+    and at + char.utf8_size() <= text.size
+    and text.is_boundary(at + char.utf8_size())
+    and (every inside in at + 1..at + char.utf8_size() { not text.is_boundary(inside) })
+    and text.bytes[at..at + char.utf8_size()] == utf8_of(Int(char))
+
+  prove char_at(text, at) is not none
+}
+
+proof fn first_char_appears(input: [u8], part: [u8], at: Int) {
+  require appears_at(input, part, at), char_in(part, 0) is not none
+
+  claim char_in(input, at) == char_in(part, 0)
+}
+
+proof fn plain_run_is_copied(escaper: Escaper, text: Str, at: Int, stop: Int) {
+  require 0 <= at <= stop <= text.size, text.is_boundary(at), text.is_boundary(stop)
+  require every index in at..stop { not escaper.escaped.is_at(text, index) }
+  decreases stop - at
+
+  claim escaper.body_from(text, at) == text.bytes[at..stop] + escaper.body_from(text, stop)
+
+  if at == stop { return }
+  char_is_whole(text, at)
+  if char_in(text, at) is some(char) {
+    plain_run_is_copied(escaper, text, at + char.utf8_size(), stop)
+  }
+}
+
+spec fn Escaper.closes_at(self, input: [u8], at: Int) -> Bool {
+  appears_at(input, @close, at) and @may_end_at(input, at + @close.size)
+}
+
+spec fn Escaper.is_escape_at(self, input: [u8], at: Int, char: Char) -> Bool {
+  @escaped.has(char) and appears_at(input, @escape_of(char), at)
+}
+
+spec fn Escaper.has_number_at(self, input: Str, at: Size) -> Bool {
+  at <= input.size and @numeric is some(form) and form.numerals.begins_at(input, at)
+}
+
+// The quotation doesn't run on.
+proof fn closing_is_no_escape(escaper: Escaper, input: Str, at: Size) {
+  claim if escaper.closes_at(input, at) { not escaper.has_number_at(input, at) }
+  claim if escaper.closes_at(input, at) {
+    every end in at..=input.size { escaper.spellings.meaning(input.bytes[at..end]) is none }
+  }
+
+  if not escaper.closes_at(input, at) { return }
+  close = escaper.close.bytes
+  prove every end in at..=input.size {
+    escaper.spellings.meaning(input.bytes[at..end]) is none
+  } by {
+    prove if end <= at + close.size { close.starts_with(input.bytes[at..end]) }
+    prove if end > at + close.size {
+      input.bytes[at..end].starts_with(close + [input[at + close.size]])
+    }
+  }
+
+  if escaper.numeric is some(form) and form.numerals.begins_at(input, at) {
+    prefix = form.numerals.prefix.bytes
+    prove appears_at(input, prefix, at) and at + prefix.size < input.size
+    prove if prefix.size < close.size {
+      close.starts_with(prefix) and close[prefix.size] == input[at + prefix.size]
+    }
+
+    prove if prefix.size == close.size { prefix == close }
+    prove if prefix.size > close.size { prefix.starts_with(close + [input[at + close.size]]) }
+  }
+}
+
+// The decoder takes the branch that matches how the character was written.
+spec fn Escaper.is_read_as_written(self, input: Str, at: Size, char: Char) -> Bool {
+  @escaped.is_at(input, at)
+    and if @written.get(char) is some(spelling) {
+      not @has_number_at(input, at)
+        and at + spelling.size <= input.size
+        and @spellings.meaning(input.bytes[at..at + spelling.size]) == char
+    } else {
+      @has_number_at(input, at) and @numeric is some(form) and form.is_written_at(input, at, char)
+    }
+}
+
+proof fn escape_is_read_as_written(escaper: Escaper, input: Str, at: Size, char: Char) {
+  require escaper.is_escape_at(input, at, char)
+
+  claim escaper.is_read_as_written(input, at, char)
+
+  if escaper.written.get(char) is some(spelling) {
+    prove input.bytes[at..at + spelling.size] == spelling.bytes
+    prove escaper.spellings.meaning(spelling) == char
+    first_char_appears(input, spelling, at)
+    if escaper.numeric is some(form) and form.numerals.begins_at(input, at) {
+      prefix = form.numerals.prefix.bytes
+      prove stands_apart(spelling, form.numerals)
+      prove appears_at(input, prefix, at)
+      prove if spelling.size <= prefix.size { prefix.starts_with(spelling) }
+      prove if spelling.size > prefix.size {
+        spelling.bytes.starts_with(prefix) and spelling[prefix.size] == input[at + prefix.size]
+      }
+    }
+  } else if escaper.numeric is some(form) {
+    number_begins(form, input, at, char)
+    first_char_appears(input, form.numerals.prefix, at)
+  }
+}
+
+// The decoder has read `done`, which is how `original` begins, and the input from `at` to `end` is
+// what the encoder wrote for the rest.
+spec fn Escaper.remains(self, input: [u8], at: Int, end: Int, original: Str, done: [u8]) -> Bool {
+  body = @body_from(original, done.size)
+  original.bytes.starts_with(done)
+    and original.is_boundary(done.size)
+    and appears_at(input, body, at)
+    and @closes_at(input, at + body.size)
+    and end == at + body.size + @close.size
+}
+
+// The same, where the next thing is an escape or the closing delimiter.
+spec fn Escaper.stops(self, input: [u8], at: Int, end: Int, original: Str, done: [u8]) -> Bool {
+  if char_in(original, done.size) is some(char) {
+    @is_escape_at(input, at, char)
+      and @remains(input, at + @escape_of(char).size, end, original, done + utf8_of(Int(char)))
+  } else {
+    done == original.bytes and @closes_at(input, at) and end == at + @close.size
+  }
+}
+
+proof fn all_remains(escaper: Escaper, input: [u8], start: Int, original: Str) {
+  require escaper.is_written_at(input, start, original)
+
+  claim appears_at(input, escaper.open, start)
+  claim escaper.remains(
+    input,
+    start + escaper.open.size,
+    start + escaper.encoding(original).size,
+    original,
+    "",
+  )
+
+  parts_appear(input, escaper.open.bytes + escaper.body_from(original, 0), escaper.close, start)
+  parts_appear(input, escaper.open, escaper.body_from(original, 0), start)
+}
+
+// The quotation doesn't end early: the decoder's search stops just where the encoder's did.
+proof fn plain_run_is_read(
+  escaper: Escaper,
+  input: Str,
+  at: Size,
+  stop: Size,
+  end: Int,
+  original: Str,
+  done: [u8],
+) {
+  require escaper.remains(input, at, end, original, done)
+  require at <= stop <= input.size, input.is_boundary(stop)
+  require stop == input.size or escaper.escaped.is_at(input, stop)
+  require every index in at..stop { not escaper.escaped.is_at(input, index) }
+  decreases stop - at
+
+  claim escaper.stops(input, stop, end, original, done + input.bytes[at..stop])
+
+  if done.size == original.size {
+    if escaper.close.size > 0 { first_char_appears(input, escaper.close, at) }
+    prove stop == at
+    prove done + input.bytes[at..stop] == original.bytes
+    return
+  }
+
+  char_is_whole(original, done.size)
+  char = char_in(original, done.size) else return
+  size = char.utf8_size()
+  bytes = original.bytes[done.size..done.size + size]
+  prove original.bytes.starts_with(done + bytes)
+  if escaper.escaped.has(char) {
+    parts_appear(input, escaper.escape_of(char), escaper.body_from(original, done.size + size), at)
+    escape_is_read_as_written(escaper, input, at, char)
+    prove stop == at
+    prove done + input.bytes[at..stop] == done
+  } else {
+    parts_appear(input, bytes, escaper.body_from(original, done.size + size), at)
+    prove char_in(bytes, 0) == char
+    first_char_appears(input, bytes, at)
+    prove at + size <= stop
+    plain_run_is_read(escaper, input, at + size, stop, end, original, done + bytes)
+    prove input.bytes[at..at + size] == bytes
+    prove done + bytes + input.bytes[at + size..stop] == done + input.bytes[at..stop]
+  }
+}
