@@ -6,6 +6,8 @@
 
 pub module
 
+must only panic explicitly
+
 import ./src/char_set
 import ./src/escaper
 import ./src/fault

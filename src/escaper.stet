@@ -175,7 +175,7 @@ fn Escaper.write_escape(self, edit out: Text, char: Char) {
   claim out == old out + @escape_of(char)
 
   if @written.get(char) is some(spelling) { return out.add(spelling) }
-  numeric = @numeric else panic("an escaped character has a spelling, or is in a numeric range")
+  numeric = @numeric else never  // An escaped character with no spelling is in a numeric range.
   numeric.write(edit out, char)
 }
 
@@ -197,6 +197,9 @@ pub fn Escaper.decode(self, input: Str) -> Text fails Fault {
 pub fn Escaper.decode_at(self, input: Str, start: Size) -> (Text, Size) fails Fault {
   require input.is_boundary(start)
 
+  claim terminates
+  claim if succeeds { start <= result.1 and input.is_boundary(result.1) }
+  claim if fails Fault(fault) { start <= fault.at and input.is_boundary(fault.at) }
   claim every original: Text {
     if @is_written_at(input, start, original) {
       succeeds and result.0 == original and result.1 == start + @encoding(original).size

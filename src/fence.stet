@@ -1,7 +1,5 @@
 // Wraps text as it is, in a fence that's chosen so that the text can't close it.
 
-must only panic explicitly
-
 part proofs/fence
 
 import ./fault { Fault, expect_end, pass_opening }
@@ -115,6 +113,9 @@ pub fn Fence.decode_at(self, input: Str, start: Size) -> (Str, Size) fails Fault
   from input
   require input.is_boundary(start)
 
+  claim terminates
+  claim if succeeds { start <= result.1 and input.is_boundary(result.1) }
+  claim if fails Fault(fault) { start <= fault.at and input.is_boundary(fault.at) }
   claim every text: Text {
     if appears_at(input, @encoding(text), start) {
       succeeds and result.0 == text and result.1 == start + @encoding(text).size

@@ -57,12 +57,12 @@ pub fn Numerals.write(self, edit out: Text, number: Size) {
   out.add(@suffix)
 }
 
-// allow(deep-input): it makes one call for each digit, and no number has more than 255.
 fn write_digits(edit out: Text, number: Size, digits: Digits, min_count: u8) {
   decreases number + min_count
   claim out == old out + digits_of(number, digits, min_count)
 
   if number >= digits.radix or min_count > 1 {
+    // allow(deep-input): there is one call for each digit, and no number has more than 255.
     write_digits(edit out, number / digits.radix, digits, max(min_count, 1) - 1)
   }
 

@@ -114,7 +114,7 @@ pub fn Numeric.read(self, input: [u8], at: Size) -> (Char, Size) fails Fault {
 fn char_of(point: Int) -> Char? { Char.of(try u32.of(point)) }
 
 fn Numeric.finish_pair(self, input: [u8], at: Size, high: Size) -> (Char, Size)? {
-  require at <= input.size
+  require at <= input.size, high_surrogates <= high < low_surrogates
 
   (low, end) = try @numerals.read(input, at)
   if not low_surrogates <= low < low_surrogates + 0x400 { return none }

@@ -4,7 +4,7 @@ part of escaper
 
 // Valid text has a whole character at each boundary but the last, and it ends at the next one.
 proof fn char_is_whole(text: Str, at: Int) {
-  require 0 <= at < text.size, text.is_boundary(at)
+  require 0 <= at < text.size <= 1 << 48, text.is_boundary(at)
 
   claim char_in(text, at) is some(char)
     and at + char.utf8_size() <= text.size
@@ -22,7 +22,7 @@ proof fn first_char_appears(input: [u8], part: [u8], at: Int) {
 }
 
 proof fn plain_run_is_copied(escaper: Escaper, text: Str, at: Int, stop: Int) {
-  require 0 <= at <= stop <= text.size, text.is_boundary(at), text.is_boundary(stop)
+  require 0 <= at <= stop <= text.size <= 1 << 48, text.is_boundary(at), text.is_boundary(stop)
   require every index in at..stop { not escaper.escaped.is_at(text, index) }
   decreases stop - at
 
@@ -161,7 +161,7 @@ proof fn plain_run_is_read(
   done: [u8],
 ) {
   require escaper.remains(input, at, end, original, done)
-  require at <= stop <= input.size, input.is_boundary(stop)
+  require at <= stop <= input.size <= 1 << 48, original.size <= 1 << 48, input.is_boundary(stop)
   require stop == input.size or escaper.escaped.is_at(input, stop)
   require every index in at..stop { not escaper.escaped.is_at(input, index) }
   decreases stop - at
