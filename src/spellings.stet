@@ -11,9 +11,7 @@ pub type Spellings { meanings: Map<List<u8>, Char>, sizes: List<Size> }
   claim every spelling, _ in @meanings {
     spelling.size > 0 and is_utf8(spelling) and @sizes.has(spelling.size)
   }
-  claim every spelling, _ in @meanings {
-    every size in 0..spelling.size { not @meanings.has(spelling[..size]) }
-  }
+  claim every spelling, _ in @meanings { not has_shorter(spelling, @meanings) }
 
 pub fn Spellings.new(escapes: [Escape]) -> Spellings fails Refusal {
   claim if succeeds {
@@ -48,15 +46,23 @@ pub fn Spellings.new(escapes: [Escape]) -> Spellings fails Refusal {
     sizes.push_unique(spelling.size)
   }
 
-  for spelling, _ in meanings {
-    for size in sizes {
-      if size < spelling.size and meanings.has(spelling[..size]) {
-        fail :ambiguous_spellings(spelling[..size].utf8_lossy(), spelling.utf8_lossy())
-      }
+  for spelling, _ in meanings { refuse_prefixes(spelling, meanings, sizes) }
+  Spellings { meanings, sizes }
+}
+
+fn refuse_prefixes(spelling: [u8], meanings: Map<List<u8>, Char>, sizes: [Size]) fails Refusal {
+  proved require every other, _ in meanings { sizes.has(other.size) }
+  claim succeeds == not has_shorter(spelling, meanings)
+
+  for index, size in sizes {
+    invariant every tried in sizes[..index] {
+      tried >= spelling.size or not meanings.has(spelling[..tried])
+    }
+
+    if size < spelling.size and meanings.has(spelling[..size]) {
+      fail :ambiguous_spellings(spelling[..size].utf8_lossy(), spelling.utf8_lossy())
     }
   }
-
-  Spellings { meanings, sizes }
 }
 
 // If a spelling begins at `at`, returns its character and the offset where it ends.
@@ -88,6 +94,12 @@ pub spec fn Spellings.meaning(self, bytes: [u8]) -> Char? {
   claim if result is not none { bytes.size > 0 and is_utf8(bytes) }
 
   @meanings.get(bytes)
+}
+
+spec fn has_shorter(spelling: [u8], meanings: Map<List<u8>, Char>) -> Bool {
+  opaque
+
+  any size in 0..spelling.size { meanings.has(spelling[..size]) }
 }
 
 proof fn only_match(spellings: Spellings, input: [u8], at: Int, end: Int) {
