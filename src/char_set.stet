@@ -54,7 +54,6 @@ pub fn CharSet.find_or_end(self, text: Str, start: Size) -> Size {
   loop {
     decreases text.size - at
     invariant start <= at <= text.size and text.is_boundary(at)
-    invariant every passed in start..at { not @is_at(text, passed) }
 
     at = text.bytes.skip(at, @other_ascii)
     char = char_at(text, at) else return at

@@ -78,11 +78,7 @@ pub fn Escaper.new(table: EscapeTable) -> Escaper fails Refusal {
     fail :hidden_delimiter(table.close.first_bytes(end))
   }
 
-  prove every escape in readable { not table.close.starts_with(escape.spelling) } by {
-    prove if table.close.starts_with(escape.spelling) {
-      table.close.bytes[0..escape.spelling.size] == escape.spelling.bytes
-    }
-  }
+  prove every escape in readable { not table.close.starts_with(escape.spelling) }
 
   numeric = table.numeric.map(form => Numeric(form))
   if numeric?.numerals is some(numerals) {
@@ -156,7 +152,6 @@ pub fn Escaper.encode_into(self, edit out: Text, text: Str) {
   var at: Size = 0
   loop {
     decreases text.size - at
-    invariant at <= text.size and text.is_boundary(at)
     invariant out + @body_from(text, at) == old out + @open + @body_from(text, 0)
 
     stop = @escaped.find_or_end(text, at)
@@ -211,14 +206,14 @@ pub fn Escaper.decode_at(self, input: Str, start: Size) -> (Text, Size) fails Fa
       appears_at(input, @open, start)
         and @remains(input, start + @open.size, start + @encoding(original).size, original, "")
     }
-  } by {
-    all_remains(self, input, start, original)
   }
 
   var text = "", at = pass_opening(input, start, @open)
   loop {
     decreases input.size - at
     invariant start <= at <= input.size and input.is_boundary(at)
+
+    // If the encoder wrote this input, `text` is how its content begins, and the rest is at `at`.
     invariant every original: Text {
       if @is_written_at(input, start, original) {
         @remains(input, at, start + @encoding(original).size, original, text)
@@ -265,7 +260,6 @@ fn Escaper.read_escape(self, input: Str, at: Size) -> (Char, Size)? fails Fault 
     }
   }
 
-  proof closing_is_no_escape(self, input, at)
   prove every char: Char {
     if @is_escape_at(input, at, char) { @is_read_as_written(input, at, char) }
   } by {
@@ -276,9 +270,7 @@ fn Escaper.read_escape(self, input: Str, at: Size) -> (Char, Size)? fails Fault 
     return numeric.read(input, at)
   }
 
-  (char, end) = try @spellings.read(input, at)
-  proof utf8_match(input, input.bytes[at..end], at)
-  (char, end)
+  @spellings.read(input, at)
 }
 
 // Returns where the quotation ends, given a place that has neither plain text nor an escape.

@@ -41,7 +41,6 @@ pub fn pass_opening(input: Str, at: Size, opening: Str) -> Size fails Fault {
   claim succeeds == appears_at(input, opening, at)
   claim if succeeds { result == at + opening.size and input.is_boundary(result) }
 
-  proof utf8_match(input, opening, at)
   if input[at..].starts_with(opening) { return at + opening.size }
   fail Fault { at: at + input[at..].common_prefix(opening).size, reason: :not_opened }
 }

@@ -159,8 +159,8 @@ fn longest_run(text: [u8], mark: u8) -> Size {
   var longest: Size = 0, at: Size = 0
   while at < text.size {
     decreases text.size - at
-    invariant longest <= at <= text.size
-    invariant at == 0 or at == text.size or text[at] != mark
+
+    // No longer run begins in the part that has been passed.
     invariant every first in 0..at { not has_run(text, mark, first, longest + 1) }
 
     start = at + text[at..].find_or_end(mark)

@@ -101,7 +101,6 @@ pub fn Numerals.read(self, input: [u8], at: Size) -> (Size, Size)? {
   start = at + @prefix.size
   end = if @width is some(count) { start + count } else { digits_end(input, start, @digits) }
   number = try (try input.slice(start, end)).parse_size_clamped(@digits.radix)
-  prove input[end - 1] == input[start..end][end - start - 1]
   proof if is_utf8(input) { utf8_match(input, @suffix, end) }
   if input[end..].starts_with(@suffix) { (number, end + @suffix.size) } else { none }
 }

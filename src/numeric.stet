@@ -93,8 +93,6 @@ pub fn Numeric.read(self, input: [u8], at: Size) -> (Char, Size) fails Fault {
 
   prove every char: Char {
     if @is_written_at(input, at, char) { @is_laid_out(input, at, char) }
-  } by {
-    spelling_is_laid_out(self, input, at, char)
   }
 
   (first, next) = @numerals.read(input, at) else fail Fault { at, reason: :bad_escape }
@@ -141,7 +139,6 @@ fn Numeric.finish_utf8(self, input: [u8], at: Size, lead: Size) -> (Char, Size)?
   size = if lead < 0xe0 { 2 } else if lead < 0xf0 { 3 } else { 4 }
   for index in 1..size {
     invariant at <= end <= input.size
-    invariant if is_utf8(input) and input.is_boundary(at) { input.is_boundary(end) }
     invariant every char: Char {
       if @continues(input, at, lead, char) {
         size == bytes_of(char).size
@@ -150,12 +147,6 @@ fn Numeric.finish_utf8(self, input: [u8], at: Size, lead: Size) -> (Char, Size)?
           and end + @spelled_bytes(bytes_of(char)[index..]).size
             == at + @spelled_bytes(bytes_of(char)[1..]).size
       }
-    }
-
-    prove every char: Char {
-      if @continues(input, at, lead, char) { @has_first_byte(input, end, bytes_of(char)[index..]) }
-    } by {
-      first_byte_appears(self, input, end, bytes_of(char)[index..])
     }
 
     (number, next) = try @numerals.read(input, end)

@@ -54,11 +54,7 @@ fn refuse_prefixes(spelling: [u8], meanings: Map<List<u8>, Char>, sizes: [Size])
   proved require every other, _ in meanings { sizes.has(other.size) }
   claim succeeds == not has_shorter(spelling, meanings)
 
-  for index, size in sizes {
-    invariant every tried in sizes[..index] {
-      tried >= spelling.size or not meanings.has(spelling[..tried])
-    }
-
+  for size in sizes {
     if size < spelling.size and meanings.has(spelling[..size]) {
       fail :ambiguous_spellings(spelling[..size].utf8_lossy(), spelling.utf8_lossy())
     }
@@ -107,8 +103,5 @@ proof fn only_match(spellings: Spellings, input: [u8], at: Int, end: Int) {
 
   claim every other in at..=input.size {
     if spellings.meaning(input[at..other]) is not none { other == end }
-  } by {
-    prove if other < end { input[at..other] == input[at..end][..other - at] }
-    prove if end < other { input[at..end] == input[at..other][..end - at] }
   }
 }

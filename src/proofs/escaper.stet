@@ -29,7 +29,6 @@ proof fn plain_run_is_copied(escaper: Escaper, text: Str, at: Int, stop: Int) {
   claim escaper.body_from(text, at) == text.bytes[at..stop] + escaper.body_from(text, stop)
 
   if at == stop { return }
-  char_is_whole(text, at)
   if char_in(text, at) is some(char) {
     plain_run_is_copied(escaper, text, at + char.utf8_size(), stop)
   }
@@ -45,36 +44,6 @@ spec fn Escaper.is_escape_at(self, input: [u8], at: Int, char: Char) -> Bool {
 
 spec fn Escaper.has_number_at(self, input: Str, at: Size) -> Bool {
   at <= input.size and @numeric is some(form) and form.numerals.begins_at(input, at)
-}
-
-// The quotation doesn't run on.
-proof fn closing_is_no_escape(escaper: Escaper, input: Str, at: Size) {
-  claim if escaper.closes_at(input, at) { not escaper.has_number_at(input, at) }
-  claim if escaper.closes_at(input, at) {
-    every end in at..=input.size { escaper.spellings.meaning(input.bytes[at..end]) is none }
-  }
-
-  if not escaper.closes_at(input, at) { return }
-  close = escaper.close.bytes
-  prove every end in at..=input.size {
-    escaper.spellings.meaning(input.bytes[at..end]) is none
-  } by {
-    prove if end <= at + close.size { close.starts_with(input.bytes[at..end]) }
-    prove if end > at + close.size {
-      input.bytes[at..end].starts_with(close + [input[at + close.size]])
-    }
-  }
-
-  if escaper.numeric is some(form) and form.numerals.begins_at(input, at) {
-    prefix = form.numerals.prefix.bytes
-    prove appears_at(input, prefix, at) and at + prefix.size < input.size
-    prove if prefix.size < close.size {
-      close.starts_with(prefix) and close[prefix.size] == input[at + prefix.size]
-    }
-
-    prove if prefix.size == close.size { prefix == close }
-    prove if prefix.size > close.size { prefix.starts_with(close + [input[at + close.size]]) }
-  }
 }
 
 // The decoder takes the branch that matches how the character was written.
@@ -95,21 +64,9 @@ proof fn escape_is_read_as_written(escaper: Escaper, input: Str, at: Size, char:
   claim escaper.is_read_as_written(input, at, char)
 
   if escaper.written.get(char) is some(spelling) {
-    prove input.bytes[at..at + spelling.size] == spelling.bytes
     prove escaper.spellings.meaning(spelling) == char
-    first_char_appears(input, spelling, at)
-    if escaper.numeric is some(form) and form.numerals.begins_at(input, at) {
-      prefix = form.numerals.prefix.bytes
-      prove stands_apart(spelling, form.numerals)
-      prove appears_at(input, prefix, at)
-      prove if spelling.size <= prefix.size { prefix.starts_with(spelling) }
-      prove if spelling.size > prefix.size {
-        spelling.bytes.starts_with(prefix) and spelling[prefix.size] == input[at + prefix.size]
-      }
-    }
   } else if escaper.numeric is some(form) {
     number_begins(form, input, at, char)
-    first_char_appears(input, form.numerals.prefix, at)
   }
 }
 
@@ -134,22 +91,6 @@ spec fn Escaper.stops(self, input: [u8], at: Int, end: Int, original: Str, done:
   }
 }
 
-proof fn all_remains(escaper: Escaper, input: [u8], start: Int, original: Str) {
-  require escaper.is_written_at(input, start, original)
-
-  claim appears_at(input, escaper.open, start)
-  claim escaper.remains(
-    input,
-    start + escaper.open.size,
-    start + escaper.encoding(original).size,
-    original,
-    "",
-  )
-
-  parts_appear(input, escaper.open.bytes + escaper.body_from(original, 0), escaper.close, start)
-  parts_appear(input, escaper.open, escaper.body_from(original, 0), start)
-}
-
 // The quotation doesn't end early: the decoder's search stops just where the encoder's did.
 proof fn plain_run_is_read(
   escaper: Escaper,
@@ -170,8 +111,6 @@ proof fn plain_run_is_read(
 
   if done.size == original.size {
     if escaper.close.size > 0 { first_char_appears(input, escaper.close, at) }
-    prove stop == at
-    prove done + input.bytes[at..stop] == original.bytes
     return
   }
 
@@ -183,15 +122,8 @@ proof fn plain_run_is_read(
   if escaper.escaped.has(char) {
     parts_appear(input, escaper.escape_of(char), escaper.body_from(original, done.size + size), at)
     escape_is_read_as_written(escaper, input, at, char)
-    prove stop == at
     prove done + input.bytes[at..stop] == done
   } else {
-    parts_appear(input, bytes, escaper.body_from(original, done.size + size), at)
-    prove char_in(bytes, 0) == char
-    first_char_appears(input, bytes, at)
-    prove at + size <= stop
     plain_run_is_read(escaper, input, at + size, stop, end, original, done + bytes)
-    prove input.bytes[at..at + size] == bytes
-    prove done + bytes + input.bytes[at + size..stop] == done + input.bytes[at..stop]
   }
 }

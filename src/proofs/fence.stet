@@ -16,22 +16,6 @@ spec fn Fence.suits(self, count: Int, body: [u8]) -> Bool {
     }
 }
 
-proof fn choice_suits(fence: Fence, text: Str) {
-  claim fence.suits(fence.count_for(text), fence.body_for(text))
-
-  mark = fence.table.mark
-  count = fence.count_for(text)
-  body = fence.body_for(text)
-  if count > 0 {
-    prove every first in 0..text.size { not has_run(text, mark, first, count) }
-    if fence.pads(text) {
-      prove every first in 0..body.size { not has_run(body, mark, first, count) } by {
-        prove if has_run(body, mark, first, count) { has_run(text, mark, first - 1, count) }
-      }
-    }
-  }
-}
-
 // The closing fence doesn't begin at any place in the body.
 proof fn not_closed_at(fence: Fence, rest: [u8], count: Int, body: [u8], at: Int) {
   require fence.suits(count, body), 0 <= at < body.size
@@ -87,7 +71,6 @@ proof fn encoding_is_laid_out(fence: Fence, input: [u8], start: Int, text: Str) 
 
   claim fence.is_laid_out(input, start, fence.count_for(text), fence.body_for(text))
 
-  choice_suits(fence, text)
   wrapped_is_laid_out(fence, input, start, fence.count_for(text), fence.body_for(text))
 }
 
@@ -97,15 +80,8 @@ proof fn wrapped_is_laid_out(fence: Fence, input: [u8], start: Int, count: Int, 
   claim fence.is_laid_out(input, start, count, body)
 
   before = fence.table.open_before.bytes
-  marks = repeated_byte(fence.table.mark, count)
   after = fence.table.open_after.bytes
-  parts_appear(input, before + marks + after + body, fence.closing_for(count), start)
-  parts_appear(input, before + marks + after, body, start)
-  parts_appear(input, before + marks, after, start)
-  parts_appear(input, before, marks, start)
   rest = input[start + before.size + count + after.size..]
-  prove appears_at(rest, body, 0)
-  prove appears_at(rest, fence.closing_for(count), body.size)
   prove every at in 0..body.size { not appears_at(rest, fence.closing_for(count), at) } by {
     not_closed_at(fence, rest, count, body, at)
   }

@@ -5,19 +5,6 @@ part of numerals
 proof fn counts_rise(largest: Int, digits: Digits) {
   claim every number in 0..=largest {
     digits_needed(number, digits) <= digits_needed(largest, digits)
-  } by {
-    count_rises(number, largest, digits)
-  }
-}
-
-proof fn count_rises(small: Int, large: Int, digits: Digits) {
-  require 0 <= small <= large
-  decreases large
-
-  claim digits_needed(small, digits) <= digits_needed(large, digits)
-
-  if small >= digits.radix {
-    count_rises(small / digits.radix, large / digits.radix, digits)
   }
 }
 
@@ -56,12 +43,7 @@ proof fn spelling_is_laid_out(numerals: Numerals, input: [u8], at: Int, number: 
 
   claim numerals.is_laid_out(input, at, number)
 
-  written = digits_of(number, numerals.digits, numerals.width else 1)
-  start = at + numerals.prefix.size
   digits_read_back(number, numerals.digits, numerals.width else 1)
-  parts_appear(input, numerals.prefix.bytes + written, numerals.suffix, at)
-  parts_appear(input, numerals.prefix, written, at)
-  prove input[start..start + written.size] == written
 }
 
 pub proof fn spelling_begins(numerals: Numerals, input: [u8], at: Size, number: Int) {

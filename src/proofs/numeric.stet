@@ -18,15 +18,6 @@ spec fn Numeric.has_first_byte(self, input: [u8], at: Int, bytes: [u8]) -> Bool 
       == @numerals.spelling(bytes[0]).size + @spelled_bytes(bytes[1..]).size
 }
 
-proof fn first_byte_appears(numeric: Numeric, input: [u8], at: Int, bytes: [u8]) {
-  require bytes.size > 0, appears_at(input, numeric.spelled_bytes(bytes), at)
-  require numeric.numerals.has_room_for(bytes[0])
-
-  claim numeric.has_first_byte(input, at, bytes)
-
-  parts_appear(input, numeric.numerals.spelling(bytes[0]), numeric.spelled_bytes(bytes[1..]), at)
-}
-
 // What the reader will find, at each of its steps.
 spec fn Numeric.is_laid_out(self, input: [u8], at: Int, char: Char) -> Bool {
   point = Int(char)
@@ -47,30 +38,11 @@ spec fn Numeric.is_laid_out(self, input: [u8], at: Int, char: Char) -> Bool {
   }
 }
 
-proof fn spelling_is_laid_out(numeric: Numeric, input: [u8], at: Int, char: Char) {
-  require numeric.is_written_at(input, at, char)
-
-  claim numeric.is_laid_out(input, at, char)
-
-  point = Int(char)
-  if numeric.unit == :utf16 and point >= 0x1_0000 {
-    parts_appear(
-      input,
-      numeric.numerals.spelling(high_of(point)),
-      numeric.numerals.spelling(low_of(point)),
-      at,
-    )
-  } else if numeric.unit == :utf8 and point >= 0x80 {
-    first_byte_appears(numeric, input, at, bytes_of(char))
-  }
-}
-
 pub proof fn number_begins(numeric: Numeric, input: Str, at: Size, char: Char) {
   require numeric.is_written_at(input, at, char)
 
   claim at < input.size and numeric.numerals.begins_at(input, at)
 
-  spelling_is_laid_out(numeric, input, at, char)
   point = Int(char)
   first = if numeric.unit == :utf16 and point >= 0x1_0000 {
     high_of(point)
