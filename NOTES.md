@@ -16,3 +16,14 @@
 3. A table that could break rule 1 or 2 is refused before I can use it, and I'm told why.
 4. Malformed input never crashes my program. I'm told where its first fault is.
 5. For a given table, twice the text takes about twice the time, whatever the text is.
+
+## Other rules that a user would notice
+- The decoder rejects a character that the table escapes if it appears raw. It accepts a numeric
+  escape for any character, hex digits in either case, and leading zeros where there's no width.
+- A lone surrogate, overlong or incomplete UTF-8, and a number past U+10FFFF are faults.
+- A quotation or a fence that's never closed is reported at the end of the input. An escape that's
+  cut short is reported where it begins, and so is part of an Escaper's closing delimiter.
+- A wrong opening is reported at the first character that differs.
+- A row that's repeated exactly is accepted.
+- A fence's mark and padding are ASCII. Everything else in a table may be any text.
+- Content that a fence decodes is a slice of the input, and isn't copied.

@@ -1,3 +1,111 @@
 # quoting
 
-Declare an escaping scheme once, as a table, and get an encoder and a decoder that match.
+Declare an escaping scheme once, as a table, and get an encoder and a decoder that match. Or wrap
+text unescaped, in a fence that it can't close. An unsafe table is refused with a reason, and
+malformed input is reported at its first fault.
+
+Add it to your project with `stet add PATH/TO/THIS/FOLDER local/quoting`.
+
+````stet
+import local/quoting { CharRange, Escape, EscapeTable, Escaper, Fence, NumericEscape }
+import local/quoting/presets
+
+fn main() {
+  field = Escaper(EscapeTable {
+    open: "[",
+    close: "]",
+    escapes: [Escape { char: ']', spelling: `\]` }, Escape { char: '\\', spelling: `\\` }],
+    numeric: NumericEscape {
+      ranges: [CharRange { first: '\u{0}', last: '\u{1f}' }],
+      prefix: `\x`,
+      width: 2,
+    },
+  })
+
+  Console.print(field.encode("rows[0]\tok"))  // [rows[0\]\x09ok]
+  Console.print(field.decode(`[a\]\x21]`))  // a]!
+  _ = field.decode(`[rows\q]`) catch fault {
+    Console.print("{fault}")  // at byte 5: unknown or malformed escape
+  }
+
+  block = Fence(presets.markdown_block("md"))
+  Console.print(block.encode("```sh\nmake\n```"))  // This gets a fence of four backticks.
+}
+````
+
+demo/main.stet is a longer tour. `presets` has the tables `json`, `csv`, `shell` and
+`url_component` for an Escaper, and `markdown_block(language)` and `rust_raw` for a Fence.
+
+## Calls
+
+`Escaper(table)` and `Fence(table)` check a table, and fail with a `Refusal`. Make one once and keep
+it. Both have these methods.
+
+| Call | What it does |
+|-|-|
+| `encode(text)` | Returns the quoted text. It can't fail. |
+| `encode_into(edit out, text)` | Appends the same to `out`. |
+| `decode(input)` | Returns the content of an input that's exactly one quotation. |
+| `decode_at(input, start)` | Reads one quotation inside a longer input, and returns `(content, end)`. `start` has to be a character boundary. |
+
+Decoding fails with a `Fault { at, reason }`. `at` counts bytes from the start of the input, and for
+a bad escape it's where that character's escape begins.
+
+## An EscapeTable
+
+| Field | Meaning |
+|-|-|
+| `open`, `close` | The delimiters. With no `close`, a quotation runs to the end of the input. |
+| `escapes` | The characters to escape, each with its spelling. |
+| `aliases` | More spellings, which are read but never written, such as JSON's `\/`. |
+| `numeric` | A `NumericEscape`, for the characters in its `ranges` that have no spelling. |
+
+A number is its `prefix`, its digits and its `suffix`. `digits` is `:upper_hex` (the default),
+`:lower_hex`, `:decimal` or `:octal`. With a `width` there are exactly that many, and otherwise they
+run to the suffix. `unit` is `:code_point` (the default), `:utf16` or `:utf8`. That covers `\u00e9`,
+`\u{e9}`, `&#233;`, `\303\251` and `%C3%A9`.
+
+A table is refused if:
+- the closing delimiter or an escape begins with a character that isn't itself escaped
+- a spelling is empty, stands for two characters, begins another, or can't be told from a number
+- a character has two spellings in `escapes`
+- the closing delimiter begins with an escape
+- a number has no prefix, no clear end or too few digits for its ranges, or a range runs backward
+
+An escape may begin with the closing delimiter, as `""` does in CSV. Then put something between one
+quotation and the next, such as a comma, since `"a""b"` is a single field.
+
+## A FenceTable
+
+    open_before  marks  open_after  CONTENT  close_before  marks  close_after
+
+The fence has one more `mark` than the longest run of them in the content, and at least `min_marks`.
+If that's 0, it has none unless the content is padded or holds the first byte of `close_before`. The
+decoder counts the opening marks, and stops at the first closing fence with as many.
+
+If `open_after` or `close_before` is empty, the table needs a `padding` character. One goes on each
+side of content that's empty, begins or ends with the mark, or has padding at both ends already, and
+the decoder takes them off. So ``FenceTable { mark: '`', padding: ' ' }`` is much like Markdown's
+inline code, though Markdown itself needs that to be on one line.
+
+A table is refused if the marks could touch the content, if the mark is in `open_after`,
+`close_before` or `padding`, or if `min_marks` is 0 and there's no `close_before`.
+
+## What's proved
+
+For every table that's accepted, and every text (proved.stet):
+- Decoding what was encoded gives back the text.
+- Inside a longer input, the decoder stops exactly where the encoder did. For a fence, that holds
+  whatever follows. For an Escaper, it holds if nothing follows, or if there's a closing delimiter
+  and the next byte doesn't make it the start of an escape.
+
+Decoding any input comes to an end, no index in the package goes out of range, and a fault's
+position is a character boundary of the input.
+
+These are only tested:
+- that the output uses the table's own spellings and digits, and that sound tables are accepted
+- that malformed input is rejected, with the right reason and at its *first* fault. An Escaper's
+  positions are compared with a model, on every small table and input over a tiny alphabet.
+- that both directions take linear time, on awkward texts of 8 MB (test/large.stet)
+- that the presets match their formats. The proofs are about this package's decoder, and another
+  program's may differ, as Markdown's and Rust's do over carriage returns.
