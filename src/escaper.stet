@@ -318,7 +318,8 @@ pub spec fn Escaper.may_precede(self, next: u8) -> Bool {
       if @spellings.meaning(bytes) is not none { not bytes.starts_with(longer) }
     })
     and if @numeric is some(form) {
-      not form.numerals.prefix.bytes.starts_with(longer) and form.numerals.prefix != @close
+      not form.numerals.prefix.bytes.starts_with(longer)
+        and not (form.numerals.prefix == @close and form.numerals.is_digit(next))
     } else {
       true
     }

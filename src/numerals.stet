@@ -123,6 +123,8 @@ pub spec fn Numerals.spelling(self, number: Int) -> [u8] {
   @prefix.bytes + digits_of(number, @digits, @width else 1) + @suffix.bytes
 }
 
+pub spec fn Numerals.is_digit(self, byte: u8) -> Bool { digit_of(byte) < @digits.radix }
+
 pub spec fn Numerals.has_room_for(self, number: Int) -> Bool {
   if @width is some(count) { digits_needed(number, @digits) <= count } else { true }
 }
