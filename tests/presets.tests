@@ -1,6 +1,13 @@
 import json
 import quoting { Escaper, Fault, Fence }
 import quoting/presets
+import ./helpers { joinings }
+
+// All of ASCII and Latin-1, and the edges of each encoding beyond them.
+fn edge_chars() -> List<Char> {
+  wide = "\u{7ff}\u{800}\u{2028}\u{d7ff}\u{e000}\u{feff}\u{ffff}\u{10000}\u{10ffff}"
+  List.filled_by(256, point => Char(u8(point))) + wide.char_list()
+}
 
 test "JSON has every form of escape" {
   escaper = Escaper(presets.json)
@@ -16,18 +23,75 @@ test "JSON agrees with the json library, both ways" (text: Text) {
   expect escaper.decode(json.encode(text)) == text
 }
 
+test "JSON escapes just the characters that RFC 8259 says it must, and rejects them raw" {
+  escaper = Escaper(presets.json)
+  for char in edge_chars() {
+    raw = "\"{char}\""
+    expect json.decode<Text>(escaper.encode("{char}")) == "{char}"
+    expect (escaper.encode("{char}") != raw) == (Int(char) < 0x20 or char is '"' | '\\')
+    if Int(char) < 0x20 {
+      expect escaper.decode(raw) fails Fault { at: 1, reason: :unescaped(found) } and found == char
+    }
+  }
+}
+
+test "JSON accepts the same escapes as the json library" {
+  escaper = Escaper(presets.json)
+  bodies = edge_chars().map(char => "\\{char}")
+    + joinings(4, [`\`, `"`, `\u`, "00", "1F", "g", `\ud83d`, `\uDE00`])
+
+  for body in bodies {
+    input = "\"{body}\""
+    expected: Text? = json.decode<Text>(input) catch _ { none }
+    if expected is some(text) and text.contains("\u{fffd}") {
+      // The library replaces a lone surrogate, which is a fault here.
+      expect escaper.decode(input) fails Fault { reason: :not_a_character, .. }
+    } else {
+      decoded: Text? = escaper.decode(input) catch _ { none }
+      expect decoded == expected
+    }
+  }
+}
+
 test "a URL component agrees with percent_encode" (text: Text) {
   escaper = Escaper(presets.url_component)
-  every_ascii = Text.from_chars(List.filled_by(128, point => Char(u8(point))))
-  sample = each(text, every_ascii)
+  sample = each(text, Text.from_chars(edge_chars()))
   expect escaper.encode(sample) == sample.percent_encode()
   expect escaper.decode(sample.percent_encode()) == sample
+}
+
+test "a malformed URL component has the right reason" {
+  escaper = Escaper(presets.url_component)
+  expect escaper.decode(each("a%zz", "a%", "a%4", "a%4z")) fails Fault {
+    at: 1,
+    reason: :bad_escape,
+  }
+
+  expect escaper.decode(each("a%C3", "a%C3%zz", "a%FF")) fails Fault {
+    at: 1,
+    reason: :not_a_character,
+  }
+
+  expect escaper.decode("a+%zz") fails Fault { at: 1, reason: :unescaped('+') }
+}
+
+test "CSV and the shell escape nothing but their own quote" {
+  (table, quote) = each((presets.csv, '"'), (presets.shell, '\''))
+  others = Text.from_chars(edge_chars().filter(char => char != quote))
+  expect Escaper(table).encode(others) == "{quote}{others}{quote}"
 }
 
 test "CSV and the shell spell a quote by starting with one" {
   expect Escaper(presets.csv).encode("\"a\",\nb") == "\"\"\"a\"\",\nb\""
   expect Escaper(presets.shell).encode("it's $HOME") == `'it'\''s $HOME'`
   expect Escaper(presets.shell).decode(`'it'\''s'\'''`) == "it's'"
+}
+
+test "a Markdown block has three backticks at least, since fewer would be inline code" {
+  fence = Fence(presets.markdown_block())
+  sample = each("", "make", "`a`", "``", "make\n")
+  expect fence.encode(sample) == "```\n{sample}\n```"
+  expect fence.decode("``\nmake\n``") fails Fault { at: 2, reason: :not_opened }
 }
 
 test "a Markdown block can hold another" {

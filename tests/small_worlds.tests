@@ -2,15 +2,7 @@
 // every way. Each table that's accepted has to keep its promises on every short text.
 
 import quoting { CharRange, Escape, EscapeTable, Escaper, Fence, FenceTable, NumericEscape }
-
-fn texts_up_to(size: Size, alphabet: Str) -> List<Text> {
-  var texts: List<Text> = [""]
-  for _ in 0..size {
-    texts = [""] + texts.flat_map(text => alphabet.char_list().map(char => "{text}{char}"))
-  }
-
-  texts
-}
+import ./helpers { joinings }
 
 // Every piece of text that the table gives a meaning to, for input over "aé1".
 fn pieces_of(table: EscapeTable) -> List<Escape> {
@@ -48,7 +40,7 @@ fn model_decode(pieces: [Escape], close: Str, input: Str) -> Outcome {
 }
 
 fn small_escape_tables() -> List<EscapeTable> {
-  short = texts_up_to(2, "aé1")
+  short = joinings(2, ["a", "é", "1"])
   var numerics: List<NumericEscape?> = [none], tables = List<EscapeTable>()
   for prefix in ["a", "é", "aé"] {
     ranges: List<CharRange> = [CharRange { first: '\u{1}', last: '\u{1}' }]
@@ -73,8 +65,8 @@ fn small_escape_tables() -> List<EscapeTable> {
 }
 
 test "every small table of escapes is refused, or round-trips and finds the model's faults" {
-  contents = texts_up_to(3, "aé1\u{1}")
-  inputs = texts_up_to(4, "aé1")
+  contents = joinings(3, ["a", "é", "1", "\u{1}"])
+  inputs = joinings(4, ["a", "é", "1"])
   var accepted = 0
   for table in small_escape_tables() {
     escaper = Escaper(table) catch _ { continue }
@@ -112,7 +104,7 @@ fn small_fence_tables() -> List<FenceTable> {
 }
 
 test "every small family of fences is refused, or can't be closed early or late" {
-  contents = texts_up_to(4, "#é ")
+  contents = joinings(4, ["#", "é", " "])
   var accepted = 0
   for table in small_fence_tables() {
     fence = Fence(table) catch _ { continue }
