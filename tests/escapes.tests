@@ -120,7 +120,3 @@ test "a numeric escape has to stand apart from content, spellings and the delimi
 
   expect Escaper(EscapeTable { ..with_octal, close: `\7` }) fails :hidden_delimiter(`\`)
 }
-
-test "a fault's message has its place and its reason" {
-  expect "{Fault { at: 3, reason: :unescaped('\n') }}" == "at byte 3: U+000A has to be escaped"
-}

@@ -1,0 +1,34 @@
+// A message is all that most users see of a refusal or a fault.
+
+import quoting { Fault, Reason, Refusal }
+
+fn refusal_message(refusal: Refusal) -> Text { "{refusal}" }
+
+test refusal_message {
+  :empty_spelling(' ')             => "the spelling of U+0020 is empty"
+  :ambiguous_spellings("%a", "%a") => "`%a` spells two different characters"
+  :ambiguous_spellings("%", "%a")  => "`%` and `%a` are ambiguous, since one begins with the other"
+  :ambiguous_with_number("%0")     => "`%0` can't be told from a numeric escape"
+  :spelled_twice('!')              => "`!` has two spellings, so make one of them an alias"
+  :imitable_escape("%a")           => "content could imitate the escape `%a`, since its first character isn't escaped"
+  :unescapable_delimiter('~')      => "content could close the quotation, since `~` isn't escaped"
+  :hidden_delimiter("%")           => "the closing delimiter would be read as the escape `%`"
+  :empty_prefix                    => "the numeric escape needs a prefix"
+  :endless_number                  => "the numeric escape needs a width, or a suffix that starts with no digit"
+  :too_few_digits(256)             => "the numeric escape's width has no room for the number 256"
+  :backward_range('😀', '\u{7f}')  => "U+1F600 to U+007F runs backward"
+  :no_separator                    => "the fence needs padding, or both open_after and close_before"
+  :mark_in_separator('#')          => "the mark `#` can't be in open_after, close_before or padding"
+  :vanishing_fence                 => "the fence needs close_before, or at least one mark"
+}
+
+fn fault_message(reason: Reason) -> Text { "{Fault { at: 3, reason }}" }
+
+test fault_message {
+  :not_opened      => "at byte 3: expected the opening delimiter"
+  :not_closed      => "at byte 3: the input ends before the closing delimiter"
+  :unescaped('\n') => "at byte 3: U+000A has to be escaped"
+  :bad_escape      => "at byte 3: unknown or malformed escape"
+  :not_a_character => "at byte 3: this numeric escape doesn't spell a whole, valid character"
+  :trailing_text   => "at byte 3: unexpected text after the closing delimiter"
+}
