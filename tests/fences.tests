@@ -48,6 +48,7 @@ test "a fence may be longer than it had to be, and shorter ones inside it are co
 }
 
 test "a fault is reported where the first one is" {
+  expect Fence(block).decode("\na\n") fails Fault { at: 0, reason: :not_opened }
   expect Fence(block).decode("~~\na\n~~") fails Fault { at: 2, reason: :not_opened }
   expect Fence(block).decode("~~~a\n~~~") fails Fault { at: 3, reason: :not_opened }
   expect Fence(brackets).decode("=[a]=]") fails Fault { at: 0, reason: :not_opened }

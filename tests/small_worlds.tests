@@ -1,7 +1,7 @@
 // Tries every small table over a tiny alphabet, where spellings, delimiters and content overlap in
 // every way. Each table that's accepted has to keep its promises on every short text.
 
-import quoting { CharRange, Escape, EscapeTable, Escaper, Fence, FenceTable, NumericEscape }
+import quoting { CharRange, Escape, EscapeTable, Escaper, Fault, Fence, FenceTable, NumericEscape }
 import ./helpers { joinings }
 
 // Every piece of text that the table gives a meaning to, for input over "aé1".
@@ -118,4 +118,48 @@ test "every small family of fences is refused, or can't be closed early or late"
   }
 
   expect accepted == 180  // 12 without padding and 24 with it, for each of 5 outer parts.
+}
+
+type Decoded = text(Text) | fault(Fault)
+
+// The model of a fence's decoder. It writes out each fence of the family that could fit, and tries
+// the longest first.
+fn model_unfence(table: FenceTable, input: Str) -> Decoded {
+  boundaries = List.filled_by(input.size + 1, at => at).filter(at => input.is_boundary(at))
+  var matched: Size = 0
+  for extra in reverse 0..=input.size {
+    marks = "{Char(table.mark)}".repeat(table.min_marks + extra)
+    opening = table.open_before + marks + table.open_after
+    closing = table.close_before + marks + table.close_after
+    matched = max(matched, boundaries.last_where(at => opening.starts_with(input[..at])) else 0)
+    rest = input.strip_prefix(opening) else continue
+    (body, some(after)) =
+      rest.cut_text(closing) else return :fault(Fault { at: input.size, reason: :not_closed })
+
+    if after != "" {
+      return :fault(Fault { at: input.size - after.size, reason: :trailing_text })
+    }
+
+    pad = table.padding.map(byte => "{Char(byte)}") else ""
+    return :text(body.strip_prefix(pad)?.strip_suffix(pad) else body)
+  }
+
+  :fault(Fault { at: matched, reason: :not_opened })
+}
+
+test "every small family of fences reads what the model does, and finds its faults" {
+  texts = joinings(3, ["#", "é", "è", " "])  // Two of these begin with the same byte.
+  for table in small_fence_tables() {
+    fence = Fence(table) catch _ { continue }
+
+    // Short texts alone would seldom get past the opening, so each follows a part of a real fence.
+    sample = fence.encode("#")
+    for size in 0..=sample.size {
+      for text in texts {
+        input = sample.first_bytes(size) + text
+        decoded = Decoded.text(fence.decode(input)) catch fault { Decoded.fault(fault) }
+        expect decoded == model_unfence(table, input)
+      }
+    }
+  }
 }
