@@ -1,3 +1,7 @@
+import quoting { Fault }
+
+pub type Decoded = text(Text) | fault(Fault)
+
 // Every text that's made of at most `count` of the parts.
 pub fn joinings(count: Size, parts: [Str]) -> List<Text> {
   var texts: List<Text> = [""]

@@ -2,42 +2,8 @@
 // every way. Each table that's accepted has to keep its promises on every short text.
 
 import quoting { CharRange, Escape, EscapeTable, Escaper, Fault, Fence, FenceTable, NumericEscape }
-import ./helpers { joinings }
-
-// Every piece of text that the table gives a meaning to, for input over "aé1".
-fn pieces_of(table: EscapeTable) -> List<Escape> {
-  var pieces = table.escapes + table.aliases
-  if table.numeric is some(form) {
-    pieces.push(Escape { char: '\u{1}', spelling: "{form.prefix}1" })
-  }
-
-  for char in "aé1".chars {
-    if table.escapes.all(row => row.char != char) {
-      pieces.push(Escape { char, spelling: "{char}" })
-    }
-  }
-
-  pieces
-}
-
-type Outcome = content(Text) | fault_at(Int)
-
-// The model of a decoder, for a table with no opening delimiter. It takes pieces while it can, and
-// then what's left has to be the closing delimiter.
-fn model_decode(pieces: [Escape], close: Str, input: Str) -> Outcome {
-  var content = "", at = 0
-  while pieces.first_where(piece => input[at..].starts_with(piece.spelling)) is some(piece) {
-    if pieces.any(other => other != piece and input[at..].starts_with(other.spelling)) {
-      panic("an accepted table has two readings of {input}")
-    }
-
-    content.push_char(piece.char)
-    at += piece.spelling.size
-  }
-
-  if input[at..] == close { return :content(content) }
-  :fault_at(if input[at..].starts_with(close) { at + close.size } else { at })
-}
+import ./escape_model { model_decode, real_decode }
+import ./helpers { Decoded, joinings }
 
 fn small_escape_tables() -> List<EscapeTable> {
   short = joinings(2, ["a", "é", "1"])
@@ -73,10 +39,8 @@ test "every small table of escapes is refused, or round-trips and finds the mode
     accepted += 1
     for text in contents { expect escaper.decode(escaper.encode(text)) == text }
 
-    pieces = pieces_of(table)
     for input in inputs {
-      outcome = Outcome.content(escaper.decode(input)) catch fault { Outcome.fault_at(fault.at) }
-      expect outcome == model_decode(pieces, table.close, input)
+      expect real_decode(escaper, input) == model_decode(table, input)
     }
   }
 
@@ -119,8 +83,6 @@ test "every small family of fences is refused, or can't be closed early or late"
 
   expect accepted == 180  // 12 without padding and 24 with it, for each of 5 outer parts.
 }
-
-type Decoded = text(Text) | fault(Fault)
 
 // The model of a fence's decoder. It writes out each fence of the family that could fit, and tries
 // the longest first.

@@ -1,0 +1,117 @@
+// A slow decoder that works straight from a table, and shares no code with the package.
+
+import quoting { EscapeTable, Escaper, Fault, NumericEscape, Reason, Unit }
+import ./helpers { Decoded }
+
+pub fn real_decode(escaper: Escaper, input: Str) -> Decoded {
+  Decoded.text(escaper.decode(input)) catch fault { Decoded.fault(fault) }
+}
+
+// Takes pieces while it can, and then what's left has to be the closing delimiter.
+pub fn model_decode(table: EscapeTable, input: Str) -> Decoded {
+  var text = "", at = 0
+  for char in table.open.chars {
+    if not input[at..].starts_with("{char}") { return :fault(Fault { at, reason: :not_opened }) }
+    at += char.utf8_size()
+  }
+
+  loop {
+    pieces = first_pieces(table, input[at..])
+    piece = pieces.first() else break
+    if pieces.any(other => other != piece) {
+      panic("an accepted table has two readings of {input}")
+    }
+
+    text.push_char(piece.char)
+    at += piece.size
+  }
+
+  rest = input[at..]
+  if rest == table.close { return :text(text) }
+  if table.close != "" and rest.starts_with(table.close) {
+    return :fault(Fault { at: at + table.close.size, reason: :trailing_text })
+  }
+
+  :fault(Fault { at, reason: reason_for(table, rest) })
+}
+
+// A character, and how many bytes of the input stand for it.
+data Piece { char: Char, size: Int }
+
+// Every way to read the first character of `rest`.
+fn first_pieces(table: EscapeTable, rest: Str) -> List<Piece> {
+  char = rest.char_list().first() else return []
+  var pieces = (table.escapes + table.aliases)
+    .filter(row => rest.starts_with(row.spelling))
+    .map(row => Piece { char: row.char, size: row.spelling.size })
+
+  if not is_escaped(table, char) { pieces.push(Piece { char, size: char.utf8_size() }) }
+  form = table.numeric else return pieces
+  var numbers = List<Int>(), size = 0
+  while first_number(form, rest[size..]) is some((number, number_size)) {
+    numbers.push(number)
+    size += number_size
+    if char_for(numbers, form.unit) is some(found) { pieces.push(Piece { char: found, size }) }
+  }
+
+  pieces
+}
+
+fn is_escaped(table: EscapeTable, char: Char) -> Bool {
+  table.escapes.any(row => row.char == char)
+    or table.numeric is some(form) and form.ranges.any(range => range.first <= char <= range.last)
+}
+
+// The number that `rest` begins with, and its size in bytes.
+fn first_number(form: NumericEscape, rest: Str) -> (Int, Int)? {
+  radix = match form.digits {
+    :octal => 8
+    :decimal => 10
+    :lower_hex | :upper_hex => 16
+  }
+
+  var number = 0, count = 0
+  for byte in (try rest.strip_prefix(form.prefix)).bytes {
+    if form.width is some(width) and count == width { break }
+    digit = byte.to_digit(radix) else break
+    number = min(number * radix + digit, 0x11_0000)  // No character has a number this large.
+    count += 1
+  }
+
+  if count == 0 or form.width is some(width) and count < width { return none }
+  after = try rest[form.prefix.size + count..].strip_prefix(form.suffix)
+  (number, rest.size - after.size)
+}
+
+// The character that has exactly these numbers.
+fn char_for(numbers: [Int], unit: Unit) -> Char? {
+  if unit == :utf8 {
+    var bytes = List<u8>()
+    for number in numbers { bytes.push(try u8.of(number)) }
+    [char] = (try bytes.utf8()).char_list() else return none
+    return char
+  }
+
+  match numbers {
+    [point] if unit == :code_point or point <= 0xffff => Char.of(u32(point))
+    [high, low] if unit == :utf16 and 0xd800 <= high <= 0xdbff and 0xdc00 <= low <= 0xdfff =>
+      Char.of(u32(0x1_0000 + ((high & 0x3ff) << 10) + (low & 0x3ff)))
+    else => none
+  }
+}
+
+// Why the decoder can't go on with `rest`.
+fn reason_for(table: EscapeTable, rest: Str) -> Reason {
+  char = rest.char_list().first() else return :not_closed
+  var openings = (table.escapes + table.aliases).map(row => row.spelling)
+  if table.numeric is some(form) {
+    if first_number(form, rest) is not none { return :not_a_character }
+    openings.push(form.prefix)
+  }
+
+  if openings.any(opening => opening.starts_with("{char}")) {
+    :bad_escape
+  } else {
+    :unescaped(char)
+  }
+}
