@@ -1,7 +1,8 @@
-// Runs large, awkward texts through the built package. Each takes well under a second, and would
-// take hours if the work grew with the square of its size, so the limit needn't be a close one.
+// Runs large, awkward texts and malformed inputs through the built package. Each takes well under a
+// second, and would take hours if the work grew with the square of its size, so the limit needn't
+// be a close one.
 
-import quoting { Escaper, Fence, FenceTable }
+import quoting { CharRange, EscapeTable, Escaper, Fault, Fence, FenceTable, NumericEscape, Reason }
 import quoting/presets
 
 const size = 8_000_000
@@ -9,9 +10,9 @@ const time_limit = 60s
 
 fn repeated(part: Str) -> Text { part.repeat(size / part.size) }
 
-fn timed(name: Str, round_trip: fn() -> Bool) -> Bool {
+fn timed(name: Str, run: fn() -> Bool) -> Bool {
   start = Clock.monotonic()
-  is_right = round_trip()
+  is_right = run()
   elapsed = Clock.monotonic() - start
   Console.print("{name}: {if is_right { "right" } else { "WRONG" }} in {elapsed.ms()} ms")
   is_right and elapsed < time_limit
@@ -37,7 +38,30 @@ fn reads_fields(csv: Escaper, row: Str) -> Bool {
   true
 }
 
-fn main() -> u8 {
+// Nor may writing or reading one fenced text cost anything for those around it.
+fn writes_and_reads_many(fence: Fence) -> Bool {
+  var page = "", at: Size = 0
+  while page.size < size { fence.encode_into(edit page, "a") }
+  while at < page.size {
+    (text, end) = fence.decode_at(page, at) catch _ { return false }
+    if text != "a" { return false }
+    at = end
+  }
+
+  true
+}
+
+fn writes_fields(csv: Escaper, expected: Str) -> Bool {
+  var row = ""
+  while row.size < expected.size {
+    csv.encode_into(edit row, "a")
+    row.add(",")
+  }
+
+  row == expected
+}
+
+fn awkward_texts_pass() -> Bool {
   json = Escaper(presets.json)
   csv = Escaper(presets.csv)
   url = Escaper(presets.url_component)
@@ -57,7 +81,9 @@ fn main() -> u8 {
     escapes("CSV, all quotes", csv, repeated(`"`)),
     escapes("URL, prose", url, prose),
     escapes("URL, all emoji", url, repeated("😀")),
-    timed("CSV, many fields", () => reads_fields(csv, row)),
+    timed("CSV, reading many fields", () => reads_fields(csv, row)),
+    timed("CSV, writing many fields", () => writes_fields(csv, row)),
+    timed("block, many of them", () => writes_and_reads_many(block)),
     fences("block, prose", block, prose),
     fences("block, near misses", block, near_misses),
     fences("block, growing runs", block, growing_runs),
@@ -65,5 +91,124 @@ fn main() -> u8 {
     fences("span, all marks", span, repeated("`")),
   ]
 
+  results.all(passed => passed)
+}
+
+// The fault has to be found between `before` and `after`.
+fn rejects(
+  name: Str,
+  decode: fn(Str) -> Text fails Fault,
+  before: Str,
+  after: Str,
+  reason: Reason,
+) -> Bool {
+  input = before + after
+  timed(name, () => {
+    _ = decode(input) catch fault { return fault == Fault { at: before.size, reason } }
+    false
+  })
+}
+
+fn malformed_escapes_pass() -> Bool {
+  json = Escaper(presets.json)
+  csv = Escaper(presets.csv)
+  numbers = Escaper(EscapeTable {
+    numeric: NumericEscape {
+      ranges: [CharRange { first: '&', last: '&' }],
+      prefix: "&#",
+      suffix: ";",
+      unit: :utf8,
+    },
+  })
+
+  zeros = repeated("0")
+  results = [
+    rejects(
+      "JSON, never closed",
+      input => json.decode(input),
+      `"` + repeated(`\"`),
+      "",
+      :not_closed,
+    ),
+    rejects(
+      "JSON, a late fault",
+      input => json.decode(input),
+      `"` + repeated(`\u00e9`),
+      `\q"`,
+      :bad_escape,
+    ),
+    rejects(
+      "JSON, lone surrogates",
+      input => json.decode(input),
+      `"`,
+      repeated(`\ud83d`),
+      :not_a_character,
+    ),
+    rejects("CSV, never closed", input => csv.decode(input), `"` + repeated(`""`), "", :not_closed),
+    rejects("an endless number", input => numbers.decode(input), "a", "&#{zeros}", :bad_escape),
+    rejects(
+      "a huge number",
+      input => numbers.decode(input),
+      "a",
+      "&#{repeated("9")};",
+      :not_a_character,
+    ),
+    rejects(
+      "an endless second number",
+      input => numbers.decode(input),
+      "a",
+      "&#C3;&#{zeros}",
+      :not_a_character,
+    ),
+    rejects(
+      "a fault after leading zeros",
+      input => numbers.decode(input),
+      "&#{zeros}41;",
+      "&",
+      :bad_escape,
+    ),
+  ]
+
+  results.all(passed => passed)
+}
+
+fn malformed_fences_pass() -> Bool {
+  block = Fence(presets.markdown_block())
+  tag = Fence(FenceTable { mark: '=', open_before: "<", close_after: ">", padding: ' ' })
+  ticks = "`".repeat(size / 4)
+  marks = "=".repeat(size / 4)
+  short_lines = repeated(ticks[1..] + "\n")
+  results = [
+    rejects("block, endless opening", input => block.decode(input), repeated("`"), "", :not_opened),
+    rejects(
+      "block, each line a mark short",
+      input => block.decode(input),
+      "{ticks}\n{short_lines}",
+      "",
+      :not_closed,
+    ),
+
+    // Nearly all of the closing fence matches at each of these marks.
+    rejects(
+      "tag, endless closing",
+      input => tag.decode(input),
+      "<{marks} {repeated("=")}",
+      "",
+      :not_closed,
+    ),
+    rejects(
+      "tag, text after a long closing",
+      input => tag.decode(input),
+      "<{marks} {repeated("=")}>",
+      "a",
+      :trailing_text,
+    ),
+  ]
+
+  results.all(passed => passed)
+}
+
+fn main() -> u8 {
+  results = [awkward_texts_pass(), malformed_escapes_pass(), malformed_fences_pass()]
   if results.all(passed => passed) { 0 } else { 1 }
 }
