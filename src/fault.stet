@@ -40,6 +40,11 @@ pub fn pass_opening(input: Str, at: Size, opening: Str) -> Size fails Fault {
 
   claim succeeds == appears_at(input, opening, at)
   claim if succeeds { result == at + opening.size and input.is_boundary(result) }
+  claim if fails Fault(fault) {
+    fault.reason == :not_opened
+      and follows(input, at, fault.at, opening)
+      and every end in fault.at + 1..=input.size { not follows(input, at, end, opening) }
+  }
 
   if input[at..].starts_with(opening) { return at + opening.size }
   fail Fault { at: at + input[at..].common_prefix(opening).size, reason: :not_opened }
@@ -47,4 +52,11 @@ pub fn pass_opening(input: Str, at: Size, opening: Str) -> Size fails Fault {
 
 pub fn expect_end(input: Str, at: Size) fails Fault {
   if at < input.size { fail Fault { at, reason: :trailing_text } }
+}
+
+// The input from `start` to `end` is how `expected` begins, and ends with a whole character.
+pub spec fn follows(input: [u8], start: Int, end: Int, expected: [u8]) -> Bool {
+  0 <= start <= end <= min(input.size, start + expected.size)
+    and input.is_boundary(end)
+    and every at in start..end { input[at] == expected[at - start] }
 }

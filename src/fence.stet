@@ -1,8 +1,8 @@
 // Wraps text as it is, in a fence that's chosen so that the text can't close it.
 
-part proofs/fence
+part rules/fence, proofs/fence
 
-import ./fault { Fault, expect_end, pass_opening }
+import ./fault { Fault, expect_end, follows, pass_opening }
 import ./proofs/bytes { parts_appear }
 import ./refusal { Refusal }
 
@@ -98,6 +98,16 @@ fn Fence.closing(self, count: Size) -> Text {
 pub fn Fence.decode(self, input: Str) -> Str fails Fault {
   from input
 
+  claim terminates
+  claim if succeeds { @is_fenced(input, 0, input.size, result) }
+  claim if fails Fault(fault) {
+    input.is_boundary(fault.at) and @is_fault_of_whole(input, fault)
+  }
+
+  claim every text: Text {
+    if @is_fenced(input, 0, input.size, text) { succeeds and result == text }
+  }
+
   claim every text: Text {
     if input == @encoding(text) { succeeds and result == text }
   }
@@ -116,6 +126,14 @@ pub fn Fence.decode_at(self, input: Str, start: Size) -> (Str, Size) fails Fault
   claim terminates
   claim if succeeds { start <= result.1 and input.is_boundary(result.1) }
   claim if fails Fault(fault) { start <= fault.at and input.is_boundary(fault.at) }
+  claim if succeeds { @is_fenced(input, start, result.1, result.0) }
+  claim if fails Fault(fault) { @is_first_fault(input, start, fault) }
+  claim every text: Text {
+    every end: Size {
+      if @is_fenced(input, start, end, text) { succeeds and result.0 == text and result.1 == end }
+    }
+  }
+
   claim every text: Text {
     if appears_at(input, @encoding(text), start) {
       succeeds and result.0 == text and result.1 == start + @encoding(text).size
@@ -133,11 +151,18 @@ pub fn Fence.decode_at(self, input: Str, start: Size) -> (Str, Size) fails Fault
   marks_start = pass_opening(input, start, @table.open_before)
   marks_end = run_end(input, marks_start, @table.mark)
   count = marks_end - marks_start
+  proof marks_decide_opening(self, input, start, count)
   if count < @table.min_marks { fail Fault { at: marks_end, reason: :not_opened } }
   body_start = pass_opening(input, marks_end, @table.open_after)
 
   closing = @closing(count)
   rest = input[body_start..]
+  prove @opens(input, start, count)
+  prove closing == @closing_for(count) and body_start == start + @opening_for(count).size
+  prove every at in body_start..=input.size {
+    appears_at(input, closing, at) == appears_at(rest, closing, at - body_start)
+  }
+
   size = rest.find_bytes(closing) else fail Fault { at: input.size, reason: :not_closed }
   (unpadded(rest[..size], @table.padding), body_start + size + closing.size)
 }

@@ -86,3 +86,26 @@ proof fn wrapped_is_laid_out(fence: Fence, input: [u8], start: Int, count: Int, 
     not_closed_at(fence, rest, count, body, at)
   }
 }
+
+// Of all the family's openings, the input gets furthest in the one with as many marks as it has.
+proof fn marks_decide_opening(fence: Fence, input: Str, start: Size, count: Size) {
+  spec table = fence.table
+  spec marks_end = start + table.open_before.size + count
+
+  require appears_at(input, table.open_before, start), input.is_boundary(marks_end)
+  require has_run(input, table.mark, marks_end - count, count), input.get(marks_end) != table.mark
+
+  claim every other: Size {
+    if fence.opens(input, start, other) { other == count }
+  }
+
+  claim fence.opens(input, start, count)
+    == (count >= table.min_marks and appears_at(input, table.open_after, marks_end))
+  claim fence.begins_opening(input, start, marks_end)
+  claim every end in marks_end + 1..=input.size {
+    fence.begins_opening(input, start, end)
+      == (count >= table.min_marks and follows(input, marks_end, end, table.open_after))
+  }
+
+  prove follows(input, start, marks_end, fence.opening_for(max(count, table.min_marks)))
+}
