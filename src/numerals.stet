@@ -1,6 +1,6 @@
 // Writes and reads one number of a numeric escape, such as `\x1b` or `&#8364;`.
 
-part proofs/numerals
+part rules/numerals, proofs/numerals
 
 import ./proofs/bytes { parts_appear }
 import ./refusal { Refusal }
@@ -85,6 +85,14 @@ pub fn Numerals.read(self, input: [u8], at: Size) -> (Size, Size)? {
 
   claim if result is some((_, end)) { at < end <= input.size }
   claim if result is some((_, end)) and is_utf8(input) { input.is_boundary(end) }
+  claim if result is some((number, end)) {
+    @is_number(input, at, end) and number == min(@value_of(input, at, end), Size.largest())
+  }
+
+  claim every end: Size {
+    if @is_number(input, at, end) { result is some(found) and found.1 == end }
+  }
+
   claim every written: Size {
     if @is_written_at(input, at, written) {
       result is some(found) and found.0 == written and found.1 == at + @spelling(written).size

@@ -1,6 +1,6 @@
 // Spells a character by number, for those that have no spelling of their own.
 
-part proofs/numeric
+part rules/numeric, proofs/numeric
 
 import ./char_set { CharRange, char_at, char_in, is_in_ranges }
 import ./fault { Fault }
@@ -85,6 +85,19 @@ pub fn Numeric.read(self, input: [u8], at: Size) -> (Char, Size) fails Fault {
 
   claim if succeeds { at < result.1 <= input.size }
   claim if succeeds and is_utf8(input) { input.is_boundary(result.1) }
+  claim if succeeds { @spells(input, at, result.1, result.0) }
+  claim if fails Fault(fault) {
+    fault.at == at
+      and fault.reason
+        == if @numerals.has_number_at(input, at) { :not_a_character } else { :bad_escape }
+  }
+
+  claim every char: Char {
+    every end: Size {
+      if @spells(input, at, end, char) { succeeds and result.0 == char and result.1 == end }
+    }
+  }
+
   claim every char: Char {
     if @is_written_at(input, at, char) {
       succeeds and result.0 == char and result.1 == at + @spelling(char).size
@@ -120,11 +133,21 @@ fn Numeric.finish_pair(self, input: [u8], at: Size, high: Size) -> (Char, Size)?
 }
 
 fn Numeric.finish_utf8(self, input: [u8], at: Size, lead: Size) -> (Char, Size)? {
-  require at <= input.size
+  require at <= input.size, lead >= 0x80
 
   claim if result is some((_, end)) { at <= end <= input.size }
   claim if result is some((_, end)) and is_utf8(input) and input.is_boundary(at) {
     input.is_boundary(end)
+  }
+
+  claim if result is some((char, end)) { @finishes(input, at, end, lead, char) }
+
+  claim every char: Char {
+    every stop: Size {
+      if @finishes(input, at, stop, lead, char) {
+        result is some(found) and found.0 == char and found.1 == stop
+      }
+    }
   }
 
   claim every char: Char {
@@ -139,6 +162,17 @@ fn Numeric.finish_utf8(self, input: [u8], at: Size, lead: Size) -> (Char, Size)?
   size = if lead < 0xe0 { 2 } else if lead < 0xf0 { 3 } else { 4 }
   for index in 1..size {
     invariant at <= end <= input.size
+    invariant bytes[0] == lead and @spells_bytes(input, at, end, bytes[1..index])
+    invariant every char: Char {
+      every stop: Size {
+        if @finishes(input, at, stop, lead, char) {
+          size == bytes_of(char).size
+            and bytes[..index] == bytes_of(char)[..index]
+            and @spells_bytes(input, end, stop, bytes_of(char)[index..])
+        }
+      }
+    }
+
     invariant every char: Char {
       if @continues(input, at, lead, char) {
         size == bytes_of(char).size
@@ -150,10 +184,14 @@ fn Numeric.finish_utf8(self, input: [u8], at: Size, lead: Size) -> (Char, Size)?
     }
 
     (number, next) = try @numerals.read(input, end)
+    spec done = bytes[1..index]
     bytes[index] = try u8.of(number)
+    proof one_more_byte(self, input, at, end, next, done, bytes[index])
+    prove bytes[1..index + 1] == done + [bytes[index]]
     end = next
   }
 
+  proof if is_utf8(bytes[..size]) { only_char(bytes[..size]) }
   (try char_at(try bytes[..size].utf8(), 0), end)
 }
 

@@ -54,3 +54,46 @@ pub proof fn number_begins(numeric: Numeric, input: Str, at: Size, char: Char) {
 
   spelling_begins(numeric.numerals, input, at, first)
 }
+
+// The numbers from `at` to `end` are the rest of a character's UTF-8, after its first byte `lead`.
+spec fn Numeric.finishes(self, input: [u8], at: Int, end: Int, lead: Int, char: Char) -> Bool {
+  Int(char) >= 0x80
+    and lead == bytes_of(char)[0]
+    and @spells_bytes(input, at, end, bytes_of(char)[1..])
+}
+
+proof fn one_more_byte(
+  numeric: Numeric,
+  input: [u8],
+  at: Size,
+  end: Size,
+  next: Size,
+  bytes: [u8],
+  byte: u8,
+) {
+  require numeric.spells_bytes(input, at, end, bytes),
+    numeric.numerals.spells(input, end, next, byte)
+  decreases bytes.size
+
+  claim numeric.spells_bytes(input, at, next, bytes + [byte])
+
+  if bytes.size == 0 {
+    prove numeric.spells_bytes(input, next, next, (bytes + [byte])[1..])
+    return
+  }
+
+  prove (bytes + [byte])[1..] == bytes[1..] + [byte]
+  prove every second: Size {
+    if numeric.spells_bytes(input, second, end, bytes[1..]) {
+      numeric.spells_bytes(input, second, next, bytes[1..] + [byte])
+    }
+  } by {
+    one_more_byte(numeric, input, second, end, next, bytes[1..], byte)
+  }
+}
+
+proof fn only_char(bytes: [u8]) {
+  require is_utf8(bytes), bytes.size > 0, bytes.size == utf8_width(bytes[0])
+
+  claim char_in(bytes, 0) is some(char) and bytes_of(char) == bytes
+}
