@@ -1,11 +1,11 @@
 // Derives an encoder and a decoder from a table of escapes.
 
-part proofs/escaper
+part rules/escaper, proofs/escaper, proofs/faults
 
 import ./char_set { CharSet, char_at, char_in }
-import ./fault { Fault, expect_end, pass_opening }
+import ./fault { Fault, Reason, expect_end, is_wrong_opening, pass_opening }
 import ./numerals { Numerals }
-import ./numeric { Numeric, NumericEscape, number_begins }
+import ./numeric { Numeric, NumericEscape, bytes_of, number_begins }
 import ./proofs/bytes { parts_appear }
 import ./refusal { Refusal }
 import ./spellings { Escape, Spellings }
@@ -44,6 +44,7 @@ pub type Escaper {
       @written.has(char) or @numeric is some(form) and form.can_write(char)
     }
   }
+  claim every char: Char { @leads.has(char) == @is_lead(char) }
   claim @close.is_empty() or @escaped.is_at(@close, 0)
   claim every bytes: List<u8> {
     if @spellings.meaning(bytes) is not none {
@@ -70,6 +71,9 @@ pub fn Escaper.new(table: EscapeTable) -> Escaper fails Refusal {
   var leads = Set<Char>()
   for index, escape in readable {
     invariant every done in readable[..index] { escaped.is_at(done.spelling, 0) }
+    invariant every char: Char {
+      leads.has(char) == any done in readable[..index] { char_in(done.spelling, 0) == char }
+    }
 
     leads.add(escaped_lead(escape.spelling, escaped))
   }
@@ -129,6 +133,7 @@ fn spelling_of_each(escapes: [Escape]) -> Map<Char, Text> fails Refusal {
 // the escape.
 fn escaped_lead(escape: Str, escaped: CharSet) -> Char fails Refusal {
   claim succeeds == escaped.is_at(escape, 0)
+  claim if succeeds { char_in(escape, 0) == result }
 
   if char_at(escape, 0) is some(lead) and escaped.has(lead) { return lead }
   fail :imitable_escape(escape)
@@ -176,6 +181,16 @@ fn Escaper.write_escape(self, edit out: Text, char: Char) {
 
 // Returns the content of an input that's exactly one quotation.
 pub fn Escaper.decode(self, input: Str) -> Text fails Fault {
+  claim terminates
+  claim if succeeds { @is_quotation(input, 0, input.size, result) }
+  claim if fails Fault(fault) {
+    input.is_boundary(fault.at) and @is_fault_of_whole(input, fault)
+  }
+
+  claim every content: Text {
+    if @is_quotation(input, 0, input.size, content) { succeeds and result == content }
+  }
+
   claim every original: Text {
     if input == @encoding(original) { succeeds and result == original }
   }
@@ -195,6 +210,16 @@ pub fn Escaper.decode_at(self, input: Str, start: Size) -> (Text, Size) fails Fa
   claim terminates
   claim if succeeds { start <= result.1 and input.is_boundary(result.1) }
   claim if fails Fault(fault) { start <= fault.at and input.is_boundary(fault.at) }
+  claim if succeeds { @is_quotation(input, start, result.1, result.0) }
+  claim if fails Fault(fault) { @is_first_fault(input, start, fault) }
+  claim every content: Text {
+    every end: Size {
+      if @is_quotation(input, start, end, content) {
+        succeeds and result.0 == content and result.1 == end
+      }
+    }
+  }
+
   claim every original: Text {
     if @is_written_at(input, start, original) {
       succeeds and result.0 == original and result.1 == start + @encoding(original).size
@@ -212,6 +237,7 @@ pub fn Escaper.decode_at(self, input: Str, start: Size) -> (Text, Size) fails Fa
   loop {
     decreases input.size - at
     invariant start <= at <= input.size and input.is_boundary(at)
+    invariant @has_read(input, start + @open.size, at, text)
 
     // If the encoder wrote this input, `text` is how its content begins, and the rest is at `at`.
     invariant every original: Text {
@@ -235,8 +261,10 @@ pub fn Escaper.decode_at(self, input: Str, start: Size) -> (Text, Size) fails Fa
       plain_run_is_read(self, input, at, stop, start + @encoding(original).size, original, text)
     }
 
+    proof plain_text_is_read(self, input, start + @open.size, at, stop, text)
     text.add(input[at..stop])
     (char, end) = @read_escape(input, stop) else return (text, @pass_closing(input, stop))
+    proof piece_is_read(self, input, start + @open.size, stop, end, text, char)
     text.push_char(char)
     at = end
   }
@@ -248,6 +276,20 @@ fn Escaper.read_escape(self, input: Str, at: Size) -> (Char, Size)? fails Fault 
 
   claim if succeeds and result is some((_, end)) {
     at < end <= input.size and input.is_boundary(end)
+  }
+
+  claim if succeeds and result is some((char, end)) { @is_escape(input, at, end, char) }
+  claim if succeeds and result is none { not @has_number_at(input, at) }
+  claim if fails Fault(fault) {
+    fault.at == at and fault.reason == @reason_at(input, at) and not @is_closing(input, at)
+  }
+
+  claim every char: Char {
+    every end: Size {
+      if @is_escape(input, at, end, char) {
+        succeeds and result is some(found) and found.0 == char and found.1 == end
+      }
+    }
   }
 
   claim if @closes_at(input, at) { succeeds and result is none }
@@ -266,6 +308,14 @@ fn Escaper.read_escape(self, input: Str, at: Size) -> (Char, Size)? fails Fault 
     escape_is_read_as_written(self, input, at, char)
   }
 
+  prove every char: Char {
+    every end: Size {
+      if @is_escape(input, at, end, char) { @is_told_apart(input, at, end, char) }
+    }
+  } by {
+    escape_stands_out(self, input, at, end, char)
+  }
+
   if @numeric is some(numeric) and numeric.numerals.begins_at(input, at) {
     return numeric.read(input, at)
   }
@@ -276,7 +326,11 @@ fn Escaper.read_escape(self, input: Str, at: Size) -> (Char, Size)? fails Fault 
 // Returns where the quotation ends, given a place that has neither plain text nor an escape.
 fn Escaper.pass_closing(self, input: Str, at: Size) -> Size fails Fault {
   require input.is_boundary(at)
+  proved require not @has_number_at(input, at)
 
+  claim succeeds == @is_closing(input, at)
+  claim if succeeds { result == at + @close.size }
+  claim if fails Fault(fault) { fault.at == at and fault.reason == @reason_at(input, at) }
   claim if @closes_at(input, at) { succeeds and result == at + @close.size }
 
   char = char_at(input, at) else {

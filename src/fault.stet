@@ -40,11 +40,7 @@ pub fn pass_opening(input: Str, at: Size, opening: Str) -> Size fails Fault {
 
   claim succeeds == appears_at(input, opening, at)
   claim if succeeds { result == at + opening.size and input.is_boundary(result) }
-  claim if fails Fault(fault) {
-    fault.reason == :not_opened
-      and follows(input, at, fault.at, opening)
-      and every end in fault.at + 1..=input.size { not follows(input, at, end, opening) }
-  }
+  claim if fails Fault(fault) { is_wrong_opening(input, at, opening, fault) }
 
   if input[at..].starts_with(opening) { return at + opening.size }
   fail Fault { at: at + input[at..].common_prefix(opening).size, reason: :not_opened }
@@ -52,6 +48,15 @@ pub fn pass_opening(input: Str, at: Size, opening: Str) -> Size fails Fault {
 
 pub fn expect_end(input: Str, at: Size) fails Fault {
   if at < input.size { fail Fault { at, reason: :trailing_text } }
+}
+
+// The claims above are in terms of these definitions.
+
+// The fault is at the first character that differs from `opening`.
+pub spec fn is_wrong_opening(input: [u8], start: Int, opening: [u8], fault: Fault) -> Bool {
+  fault.reason == :not_opened
+    and follows(input, start, fault.at, opening)
+    and every end in fault.at + 1..=input.size { not follows(input, start, end, opening) }
 }
 
 // The input from `start` to `end` is how `expected` begins, and ends with a whole character.

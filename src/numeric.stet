@@ -212,7 +212,7 @@ pub spec fn Numeric.spelling(self, char: Char) -> [u8] {
 spec fn high_of(point: Int) -> Int { 0xd800 + (point - 0x1_0000) / 0x400 }
 spec fn low_of(point: Int) -> Int { 0xdc00 + point % 0x400 }
 
-spec fn bytes_of(char: Char) -> [u8] {
+pub spec fn bytes_of(char: Char) -> [u8] {
   claim result.size == char.utf8_size() and is_utf8(result) and char_in(result, 0) == char by {
     utf8_one(Int(char))
   }

@@ -27,3 +27,8 @@ pub spec fn Numerals.value_of(self, input: [u8], at: Int, end: Int) -> Int {
 pub spec fn Numerals.has_number_at(self, input: [u8], at: Int) -> Bool {
   any end: Size { @is_number(input, at, end) }
 }
+
+// The prefix and a digit are at `at`, whatever comes after them.
+pub spec fn Numerals.is_begun(self, input: [u8], at: Int) -> Bool {
+  appears_at(input, @prefix, at) and input.get(at + @prefix.size) is some(byte) and @is_digit(byte)
+}
