@@ -8,6 +8,7 @@ import ./numerals { Numerals }
 import ./numeric { Numeric, NumericEscape, bytes_of, number_begins }
 import ./proofs/bytes { parts_appear }
 import ./refusal { Refusal }
+import ./rules/tables { has_spelling, is_escaped, is_flaw_of_escaper, is_spelled_twice }
 import ./spellings { Escape, Spellings }
 
 // A quoting scheme, as plain data. Either delimiter may be empty, and a quotation with no closing
@@ -60,8 +61,14 @@ pub type Escaper {
   }
 
 pub fn Escaper.new(table: EscapeTable) -> Escaper fails Refusal {
+  claim if fails Refusal(refusal) { is_flaw_of_escaper(table, refusal) }
+  claim if succeeds {
+    every refusal: Refusal { not is_flaw_of_escaper(table, refusal) }
+  }
+
   written = spelling_of_each(table.escapes)
   escaped = CharSet(written.keys(), table.numeric?.ranges else [])
+  prove every char: Char { escaped.has(char) == is_escaped(table, char) }
   readable = table.escapes + table.aliases
   spellings = Spellings(readable)
   if char_at(table.close, 0) is some(first) and not escaped.has(first) {
@@ -95,6 +102,15 @@ pub fn Escaper.new(table: EscapeTable) -> Escaper fails Refusal {
 
 // Refuses anything that could be taken for a number, or that a number could be taken for.
 fn keep_apart(numerals: Numerals, escapes: [Escape], close: Str) fails Refusal {
+  claim if fails Refusal(refusal) {
+    match refusal {
+      :hidden_delimiter(prefix) => prefix == numerals.prefix and numerals.begins_at(close, 0)
+      :ambiguous_with_number(spelling) =>
+        has_spelling(escapes, spelling) and not stands_apart(spelling, numerals)
+      else => false
+    }
+  }
+
   claim if succeeds { not numerals.begins_at(close, 0) }
   claim if succeeds {
     every escape in escapes { stands_apart(escape.spelling, numerals) }
@@ -111,6 +127,16 @@ fn stands_apart(spelling: [u8], numerals: Numerals) -> Bool {
 }
 
 fn spelling_of_each(escapes: [Escape]) -> Map<Char, Text> fails Refusal {
+  claim if fails Refusal(refusal) {
+    refusal is :spelled_twice(char) and is_spelled_twice(escapes, char)
+  }
+
+  claim if succeeds {
+    every escape in escapes {
+      result.get(escape.char) is some(spelling) and spelling == escape.spelling
+    }
+  }
+
   claim if succeeds {
     every char, spelling in result {
       any escape in escapes { escape.char == char and escape.spelling == spelling }
@@ -134,6 +160,7 @@ fn spelling_of_each(escapes: [Escape]) -> Map<Char, Text> fails Refusal {
 fn escaped_lead(escape: Str, escaped: CharSet) -> Char fails Refusal {
   claim succeeds == escaped.is_at(escape, 0)
   claim if succeeds { char_in(escape, 0) == result }
+  claim if fails Refusal(refusal) { refusal is :imitable_escape(named) and named == escape }
 
   if char_at(escape, 0) is some(lead) and escaped.has(lead) { return lead }
   fail :imitable_escape(escape)

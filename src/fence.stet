@@ -5,6 +5,7 @@ part rules/fence, proofs/fence
 import ./fault { Fault, expect_end, follows, pass_opening }
 import ./proofs/bytes { parts_appear }
 import ./refusal { Refusal }
+import ./rules/tables { is_flaw_of_fence }
 
 // A family of fences, as plain data. Both ends have a run of marks, of the same length:
 //
@@ -29,6 +30,11 @@ pub type Fence { table: FenceTable }
   claim if @table.min_marks == 0 { @table.close_before.size > 0 }
 
 pub fn Fence.new(take table: FenceTable) -> Fence fails Refusal {
+  claim if fails Refusal(refusal) { is_flaw_of_fence(old table, refusal) }
+  claim if succeeds {
+    every refusal: Refusal { not is_flaw_of_fence(old table, refusal) }
+  }
+
   mark = table.mark
   if table.open_after.has(mark) or table.close_before.has(mark) or table.padding == mark {
     fail :mark_in_separator(Char(mark))

@@ -21,7 +21,7 @@ pub type Numerals { pub readonly prefix: Text, suffix: Text, digits: Digits, wid
 // `largest` is the largest number that will be written.
 pub fn Numerals.new(prefix: Str, suffix: Str, digits: Digits, width: u8?, largest: Size) -> Numerals
     fails Refusal {
-  claim if succeeds { result.prefix == prefix }
+  claim if succeeds { result.has_form(prefix, suffix, digits, width) }
   claim if succeeds {
     every number in 0..=largest { result.has_room_for(number) }
   } by {
@@ -126,6 +126,10 @@ fn digits_end(input: [u8], start: Size, digits: Digits) -> Size {
 
 // The claims above are in terms of these definitions.
 
+pub spec fn Numerals.has_form(self, prefix: Str, suffix: Str, digits: Digits, width: u8?) -> Bool {
+  @prefix == prefix and @suffix == suffix and @digits == digits and @width == width
+}
+
 // What's written for a number.
 pub spec fn Numerals.spelling(self, number: Int) -> [u8] {
   @prefix.bytes + digits_of(number, @digits, @width else 1) + @suffix.bytes
@@ -141,7 +145,7 @@ pub spec fn Numerals.is_written_at(self, input: [u8], at: Int, number: Int) -> B
   number >= 0 and @has_room_for(number) and appears_at(input, @spelling(number), at)
 }
 
-spec fn digits_needed(number: Int, digits: Digits) -> Int {
+pub spec fn digits_needed(number: Int, digits: Digits) -> Int {
   decreases number
   claim 1 <= result <= max(number, 1)
 

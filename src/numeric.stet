@@ -4,9 +4,10 @@ part rules/numeric, proofs/numeric
 
 import ./char_set { CharRange, char_at, char_in, is_in_ranges }
 import ./fault { Fault }
-import ./numerals { Digits, Numerals, spelling_begins }
+import ./numerals { Digits, Numerals, counts_rise, digits_needed, spelling_begins }
 import ./proofs/bytes { parts_appear }
 import ./refusal { Refusal }
+import ./rules/tables { is_flaw_of_number }
 
 // What the numbers count. `é` is the code point E9, and the UTF-8 bytes C3 and A9. UTF-16 is the
 // code point too, except that it takes a pair of surrogates past U+FFFF.
@@ -31,6 +32,12 @@ const low_surrogates = 0xdc00
 const first_paired = 0x1_0000
 
 pub fn Numeric.new(form: NumericEscape) -> Numeric fails Refusal {
+  claim if fails Refusal(refusal) { is_flaw_of_number(form, refusal) }
+  claim if succeeds {
+    every refusal: Refusal { not is_flaw_of_number(form, refusal) }
+  }
+
+  claim if succeeds { result.has_form(form) }
   claim if succeeds {
     every char: Char {
       if is_in_ranges(char, form.ranges) { result.can_write(char) }
@@ -40,9 +47,19 @@ pub fn Numeric.new(form: NumericEscape) -> Numeric fails Refusal {
   var largest: Size = 0
   for index, range in form.ranges {
     invariant every done in form.ranges[..index] { largest_unit(done.last, form.unit) <= largest }
+    invariant largest == 0
+      or any done in form.ranges[..index] { largest_unit(done.last, form.unit) == largest }
 
     if range.first > range.last { fail :backward_range(range.first, range.last) }
     largest = max(largest, largest_unit(range.last, form.unit))
+  }
+
+  proof counts_rise(largest, form.digits)
+  prove every range in form.ranges {
+    digits_needed(largest_unit(range.last, form.unit), form.digits)
+      == digits_needed(first_number(range.last, form.unit), form.digits)
+  } by {
+    bound_is_tight(range.last, form.unit, form.digits)
   }
 
   numerals = Numerals(form.prefix, form.suffix, form.digits, form.width, largest)
@@ -197,6 +214,10 @@ fn Numeric.finish_utf8(self, input: [u8], at: Size, lead: Size) -> (Char, Size)?
 
 // The claims above are in terms of these definitions.
 
+pub spec fn Numeric.has_form(self, form: NumericEscape) -> Bool {
+  @unit == form.unit and @numerals.has_form(form.prefix, form.suffix, form.digits, form.width)
+}
+
 // What's written for a character.
 pub spec fn Numeric.spelling(self, char: Char) -> [u8] {
   point = Int(char)
@@ -207,6 +228,12 @@ pub spec fn Numeric.spelling(self, char: Char) -> [u8] {
   } else {
     @numerals.spelling(point)
   }
+}
+
+pub spec fn first_number(char: Char, unit: Unit) -> Int {
+  point = Int(char)
+  if unit == :utf16 and point >= 0x1_0000 { return high_of(point) }
+  if unit == :utf8 and point >= 0x80 { Int(bytes_of(char)[0]) } else { point }
 }
 
 spec fn high_of(point: Int) -> Int { 0xd800 + (point - 0x1_0000) / 0x400 }

@@ -55,6 +55,16 @@ test "the width has to hold the numbers of every range" {
   }) succeeds
 }
 
+test "a narrow number will do for narrow ranges, in any unit" {
+  (digits, last, too_far) = each((Digits.octal, '?', '@'), (Digits.decimal, 'c', 'd'))
+  form = NumericEscape { ranges: [], prefix: "%", digits, width: 2, unit: each(Unit.all) }
+  expect Numeric(NumericEscape { ..form, ranges: [CharRange { first: ' ', last }] }) succeeds
+  expect Numeric(NumericEscape {
+    ..form,
+    ranges: [CharRange { first: ' ', last: too_far }],
+  }) fails :too_few_digits(number) and number == Int(too_far)
+}
+
 test "a range that runs backward is refused, since it would escape nothing" {
   ranges: List<CharRange> = [CharRange { first: 'z', last: 'a' }]
   expect Numeric(NumericEscape { ranges, prefix: "%", width: 2 }) fails :backward_range('z', 'a')

@@ -1,6 +1,7 @@
 // Reads a table's spellings back to the characters that they stand for.
 
 import ./refusal { Refusal }
+import ./rules/tables { is_flaw_of_spellings }
 
 // One row of a table: a character, and the text that stands for it.
 pub data Escape { char: Char, spelling: Text }
@@ -14,6 +15,11 @@ pub type Spellings { meanings: Map<List<u8>, Char>, sizes: List<Size> }
   claim every spelling, _ in @meanings { not has_shorter(spelling, @meanings) }
 
 pub fn Spellings.new(escapes: [Escape]) -> Spellings fails Refusal {
+  claim if fails Refusal(refusal) { is_flaw_of_spellings(escapes, refusal) }
+  claim if succeeds {
+    every refusal: Refusal { not is_flaw_of_spellings(escapes, refusal) }
+  }
+
   claim if succeeds {
     every escape in escapes { result.meaning(escape.spelling) == escape.char }
   }
@@ -51,8 +57,16 @@ pub fn Spellings.new(escapes: [Escape]) -> Spellings fails Refusal {
 }
 
 fn refuse_prefixes(spelling: [u8], meanings: Map<List<u8>, Char>, sizes: [Size]) fails Refusal {
-  proved require every other, _ in meanings { sizes.has(other.size) }
+  proved require every other, _ in meanings { sizes.has(other.size) and is_utf8(other) }
+  proved require is_utf8(spelling)
   claim succeeds == not has_shorter(spelling, meanings)
+  claim if fails Refusal(refusal) {
+    refusal is :ambiguous_spellings(short, long)
+      and long.bytes == spelling
+      and meanings.has(short.bytes)
+      and short.size < long.size
+      and spelling.starts_with(short)
+  }
 
   for size in sizes {
     if size < spelling.size and meanings.has(spelling[..size]) {

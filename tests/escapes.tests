@@ -69,6 +69,11 @@ test "a table that would break a promise is refused" {
   expect Escaper(quoted_by("", [escape('%', "%a"), escape('%', "%b")])) fails :spelled_twice('%')
 }
 
+test "a row may be repeated exactly" {
+  repeats = EscapeTable { escapes: entities.escapes + entities.escapes, aliases: entities.escapes }
+  expect Escaper(repeats).encode("<&") == "&lt;&amp;"
+}
+
 test "an alias is held to the same rules" {
   expect Escaper(EscapeTable {
     ..entities,

@@ -43,16 +43,7 @@ pub proof fn number_begins(numeric: Numeric, input: Str, at: Size, char: Char) {
 
   claim at < input.size and numeric.numerals.begins_at(input, at)
 
-  point = Int(char)
-  first = if numeric.unit == :utf16 and point >= 0x1_0000 {
-    high_of(point)
-  } else if numeric.unit == :utf8 and point >= 0x80 {
-    Int(bytes_of(char)[0])
-  } else {
-    point
-  }
-
-  spelling_begins(numeric.numerals, input, at, first)
+  spelling_begins(numeric.numerals, input, at, first_number(char, numeric.unit))
 }
 
 // The numbers from `at` to `end` are the rest of a character's UTF-8, after its first byte `lead`.
@@ -96,4 +87,15 @@ proof fn only_char(bytes: [u8]) {
   require is_utf8(bytes), bytes.size > 0, bytes.size == utf8_width(bytes[0])
 
   claim char_in(bytes, 0) is some(char) and bytes_of(char) == bytes
+}
+
+// `largest_unit` may overstate a character's numbers, but never by a digit.
+proof fn bound_is_tight(char: Char, unit: Unit, digits: Digits) {
+  claim digits_needed(largest_unit(char, unit), digits)
+    == digits_needed(first_number(char, unit), digits)
+
+  counts_rise(largest_unit(char, unit), digits)
+  counts_rise(first_number(char, unit), digits)
+  prove digits_needed(0x80, digits) == digits_needed(0xff, digits) by { cases digits }
+  prove digits_needed(0xd800, digits) == digits_needed(0xffff, digits) by { cases digits }
 }

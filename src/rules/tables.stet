@@ -1,0 +1,99 @@
+// What each refusal says of a table, in terms of the plain data. A table is proved to be refused
+// just if it has one of these flaws, and for one that it has.
+
+import ../char_set { char_in }
+import ../escaper { EscapeTable }
+import ../fence { FenceTable }
+import ../numerals { digits_needed }
+import ../numeric { NumericEscape, first_number }
+import ../refusal { Refusal }
+import ../spellings { Escape }
+
+pub spec fn is_flaw_of_escaper(table: EscapeTable, refusal: Refusal) -> Bool {
+  rows = table.escapes + table.aliases
+  match refusal {
+    :spelled_twice(char) => is_spelled_twice(table.escapes, char)
+    :unescapable_delimiter(char) => char_in(table.close, 0) == char and not is_escaped(table, char)
+    :imitable_escape(escape) => (has_spelling(rows, escape)
+        or table.numeric is some(form) and form.prefix == escape)
+      and not (char_in(escape, 0) is some(lead) and is_escaped(table, lead))
+    :hidden_delimiter(escape) => has_spelling(rows, escape)
+        and table.close.bytes.starts_with(escape)
+      or table.numeric is some(form)
+        and form.prefix == escape
+        and begins_as_number(table.close, form)
+    :ambiguous_with_number(spelling) => has_spelling(rows, spelling)
+      and table.numeric is some(form)
+      and (form.prefix.bytes.starts_with(spelling) or begins_as_number(spelling, form))
+    else => is_flaw_of_spellings(rows, refusal)
+      or table.numeric is some(form) and is_flaw_of_number(form, refusal)
+  }
+}
+
+pub spec fn is_flaw_of_spellings(rows: [Escape], refusal: Refusal) -> Bool {
+  match refusal {
+    :empty_spelling(char) => any row in rows { row.char == char and row.spelling.size == 0 }
+    :ambiguous_spellings(short, long) => if short == long {
+      any row in rows {
+        any other in rows {
+          row.spelling == short and other.spelling == short and row.char != other.char
+        }
+      }
+    } else {
+      has_spelling(rows, short) and has_spelling(rows, long) and long.bytes.starts_with(short)
+    }
+    else => false
+  }
+}
+
+pub spec fn is_flaw_of_number(form: NumericEscape, refusal: Refusal) -> Bool {
+  match refusal {
+    :empty_prefix => form.prefix.size == 0
+    :endless_number =>
+      form.width is none and (form.suffix.size == 0 or digit_of(form.suffix[0]) < form.digits.radix)
+    :too_few_digits(number) => form.width is some(width)
+      and digits_needed(number, form.digits) > width
+      and (width == 0 or any range in form.ranges {
+        digits_needed(first_number(range.last, form.unit), form.digits) > width
+      })
+    :backward_range(first, last) => first > last
+      and any range in form.ranges { range.first == first and range.last == last }
+    else => false
+  }
+}
+
+pub spec fn is_flaw_of_fence(table: FenceTable, refusal: Refusal) -> Bool {
+  match refusal {
+    :mark_in_separator(mark) => Int(mark) == table.mark
+      and ((table.open_after.bytes + table.close_before.bytes).has(table.mark)
+        or table.padding == table.mark)
+    :no_separator =>
+      table.padding is none and min(table.open_after.size, table.close_before.size) == 0
+    :vanishing_fence => table.min_marks + table.close_before.size == 0
+    else => false
+  }
+}
+
+pub spec fn is_escaped(table: EscapeTable, char: Char) -> Bool {
+  (any row in table.escapes { row.char == char })
+    or table.numeric is some(form)
+      and any range in form.ranges { range.first <= char <= range.last }
+}
+
+pub spec fn is_spelled_twice(rows: [Escape], char: Char) -> Bool {
+  any row in rows {
+    any other in rows {
+      row.char == char and other.char == char and row.spelling != other.spelling
+    }
+  }
+}
+
+pub spec fn has_spelling(rows: [Escape], bytes: [u8]) -> Bool {
+  any row in rows { row.spelling.bytes == bytes }
+}
+
+pub spec fn begins_as_number(bytes: [u8], form: NumericEscape) -> Bool {
+  bytes.starts_with(form.prefix)
+    and bytes.get(form.prefix.size) is some(byte)
+    and digit_of(byte) < form.digits.radix
+}
