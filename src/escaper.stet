@@ -61,6 +61,7 @@ pub type Escaper {
   }
 
 pub fn Escaper.new(table: EscapeTable) -> Escaper fails Refusal {
+  claim if succeeds { result.is_from(table) }
   claim if fails Refusal(refusal) { is_flaw_of_escaper(table, refusal) }
   claim if succeeds {
     every refusal: Refusal { not is_flaw_of_escaper(table, refusal) }
@@ -370,6 +371,30 @@ fn Escaper.pass_closing(self, input: Str, at: Size) -> Size fails Fault {
 }
 
 // The claims above are in terms of these definitions.
+
+// It has the table's delimiters, escaped characters, spellings and numbers, and no others. So
+// what's claimed of an Escaper holds of the table that it came from.
+pub spec fn Escaper.is_from(self, table: EscapeTable) -> Bool {
+  rows = table.escapes + table.aliases
+  @open == table.open
+    and @close == table.close
+    and (every char: Char { @escaped.has(char) == is_escaped(table, char) })
+    and (every row in table.escapes {
+      @written.get(row.char) is some(spelling) and spelling == row.spelling
+    })
+    and (every char, _ in @written {
+      any row in table.escapes { row.char == char }
+    })
+    and (every row in rows { @spellings.meaning(row.spelling) == row.char })
+    and (every bytes: List<u8> {
+      if @spellings.meaning(bytes) is not none { has_spelling(rows, bytes) }
+    })
+    and if table.numeric is some(form) {
+      @numeric is some(numeric) and numeric.has_form(form)
+    } else {
+      @numeric is none
+    }
+}
 
 // What the encoder writes for a text.
 pub spec fn Escaper.encoding(self, text: Str) -> [u8] {

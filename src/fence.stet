@@ -30,6 +30,7 @@ pub type Fence { table: FenceTable }
   claim if @table.min_marks == 0 { @table.close_before.size > 0 }
 
 pub fn Fence.new(take table: FenceTable) -> Fence fails Refusal {
+  claim if succeeds { result.is_from(old table) }
   claim if fails Refusal(refusal) { is_flaw_of_fence(old table, refusal) }
   claim if succeeds {
     every refusal: Refusal { not is_flaw_of_fence(old table, refusal) }
@@ -88,6 +89,18 @@ fn is_padded(text: [u8], pad: u8) -> Bool {
 fn Fence.marks_needed(self, text: Str, has_padding: Bool) -> Size {
   claim never panics
   claim terminates
+  claim result >= @table.min_marks
+  claim (result == 0)
+    == (@table.min_marks == 0
+      and not has_padding
+      and every byte in text.bytes { byte != @table.close_before[0] })
+  claim if result > 0 {
+    every first in 0..text.size { not has_run(text, @table.mark, first, result) }
+  }
+
+  claim if result > max(@table.min_marks, 1) {
+    any first in 0..text.size { has_run(text, @table.mark, first, result - 1) }
+  }
 
   if @table.min_marks == 0 and not has_padding and not text.bytes.has(@table.close_before[0]) {
     return 0
@@ -186,6 +199,7 @@ fn repeated(byte: Ascii, count: Size) -> Text {
 fn longest_run(text: [u8], mark: u8) -> Size {
   claim result <= text.size
   claim every first in 0..text.size { not has_run(text, mark, first, result + 1) }
+  claim result == 0 or any first in 0..text.size { has_run(text, mark, first, result) }
 
   var longest: Size = 0, at: Size = 0
   while at < text.size {
@@ -193,9 +207,11 @@ fn longest_run(text: [u8], mark: u8) -> Size {
 
     // No longer run begins in the part that has been passed.
     invariant every first in 0..at { not has_run(text, mark, first, longest + 1) }
+    invariant longest == 0 or any first in 0..at { has_run(text, mark, first, longest) }
 
     start = at + text[at..].find_or_end(mark)
     at = run_end(text, start, mark)
+    prove has_run(text, mark, start, at - start)
     longest = max(longest, at - start)
   }
 
@@ -214,6 +230,8 @@ fn run_end(text: [u8], start: Size, mark: u8) -> Size {
 }
 
 // The claims above are in terms of these definitions.
+
+pub spec fn Fence.is_from(self, table: FenceTable) -> Bool { @table == table }
 
 // What the encoder writes for a text.
 pub spec fn Fence.encoding(self, text: Str) -> [u8] { @wrapped(@count_for(text), @body_for(text)) }
