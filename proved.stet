@@ -1,6 +1,8 @@
 // The package's promises, each stated of the real calls. This file is only here for its proofs.
 
-import ./quoting { Escaper, Fence }
+import ./presets
+import ./quoting { EscapeTable, Escaper, Fence }
+import ./src/rules/tables { runs_into_escape }
 
 // Any text comes back from any table that was accepted.
 pub proof fn escaper_round_trips(escaper: Escaper, text: Str) {
@@ -18,6 +20,34 @@ pub fn quotation_ends_where_written(escaper: Escaper, before: Str, text: Str, af
   line.add(after)
   (decoded, decoded_end) = escaper.decode_at(line, before.size)
   decoded == text and decoded_end == end
+}
+
+// That exception is no wider than the table makes it.
+pub proof fn only_an_escape_runs_on(escaper: Escaper, table: EscapeTable, next: u8) {
+  require escaper.is_from(table)
+
+  claim escaper.may_precede(next) == (table.close.size > 0 and not runs_into_escape(table, next))
+}
+
+// So anything may follow a JSON string.
+pub fn json_ends_where_written(before: Str, text: Str, after: Str) -> Bool {
+  claim succeeds and result
+
+  quotation_ends_where_written(Escaper(presets.json), before, text, after)
+}
+
+// Anything but a quote may follow a CSV field.
+pub fn csv_ends_where_written(before: Str, text: Str, after: Str) -> Bool {
+  claim if after.get(0) != '"' { succeeds and result }
+
+  quotation_ends_where_written(Escaper(presets.csv), before, text, after)
+}
+
+// Anything but a backslash may follow a word for the shell.
+pub fn shell_ends_where_written(before: Str, text: Str, after: Str) -> Bool {
+  claim if after.get(0) != '\\' { succeeds and result }
+
+  quotation_ends_where_written(Escaper(presets.shell), before, text, after)
 }
 
 // Any text comes back from any fence that was accepted.

@@ -74,6 +74,14 @@ pub spec fn is_flaw_of_fence(table: FenceTable, refusal: Refusal) -> Bool {
   }
 }
 
+// With the byte after it, the closing delimiter could be the start of an escape.
+pub spec fn runs_into_escape(table: EscapeTable, next: u8) -> Bool {
+  longer = table.close.bytes + [next]
+  (any row in table.escapes + table.aliases { row.spelling.bytes.starts_with(longer) })
+    or table.numeric is some(form)
+      and (form.prefix.bytes.starts_with(longer) or begins_as_number(longer, form))
+}
+
 pub spec fn is_escaped(table: EscapeTable, char: Char) -> Bool {
   (any row in table.escapes { row.char == char })
     or table.numeric is some(form)
