@@ -209,6 +209,7 @@ fn Escaper.write_escape(self, edit out: Text, char: Char) {
 
 // Returns the content of an input that's exactly one quotation.
 pub fn Escaper.decode(self, input: Str) -> Text fails Fault {
+  claim never panics
   claim terminates
   claim if succeeds { @is_quotation(input, 0, input.size, result) }
   claim if fails Fault(fault) {
@@ -235,6 +236,7 @@ pub fn Escaper.decode(self, input: Str) -> Text fails Fault {
 pub fn Escaper.decode_at(self, input: Str, start: Size) -> (Text, Size) fails Fault {
   require input.is_boundary(start)
 
+  claim never panics
   claim terminates
   claim if succeeds { start <= result.1 and input.is_boundary(result.1) }
   claim if fails Fault(fault) { start <= fault.at and input.is_boundary(fault.at) }

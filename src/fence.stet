@@ -117,6 +117,7 @@ fn Fence.closing(self, count: Size) -> Text {
 pub fn Fence.decode(self, input: Str) -> Str fails Fault {
   from input
 
+  claim never panics
   claim terminates
   claim if succeeds { @is_fenced(input, 0, input.size, result) }
   claim if fails Fault(fault) {
@@ -142,6 +143,7 @@ pub fn Fence.decode_at(self, input: Str, start: Size) -> (Str, Size) fails Fault
   from input
   require input.is_boundary(start)
 
+  claim never panics
   claim terminates
   claim if succeeds { start <= result.1 and input.is_boundary(result.1) }
   claim if fails Fault(fault) { start <= fault.at and input.is_boundary(fault.at) }
