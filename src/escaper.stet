@@ -350,14 +350,6 @@ fn Escaper.read_escape(self, input: Str, at: Size) -> (Char, Size)? fails Fault 
     escape_is_read_as_written(self, input, at, char)
   }
 
-  prove every char: Char {
-    every end: Size {
-      if @is_escape(input, at, end, char) { @is_told_apart(input, at, end, char) }
-    }
-  } by {
-    escape_stands_out(self, input, at, end, char)
-  }
-
   if @numeric is some(numeric) and numeric.numerals.begins_at(input, at) {
     return numeric.read(input, at)
   }

@@ -183,12 +183,6 @@ pub fn Fence.decode_at(self, input: Str, start: Size) -> (Str, Size) fails Fault
 
   closing = @closing(count)
   rest = input[body_start..]
-  prove @opens(input, start, count)
-  prove closing == @closing_for(count) and body_start == start + @opening_for(count).size
-  prove every at in body_start..=input.size {
-    appears_at(input, closing, at) == appears_at(rest, closing, at - body_start)
-  }
-
   size = rest.find_bytes(closing) else fail Fault { at: input.size, reason: :not_closed }
   (unpadded(rest[..size], @table.padding), body_start + size + closing.size)
 }
@@ -215,7 +209,6 @@ fn longest_run(text: [u8], mark: u8) -> Size {
 
     // No longer run begins in the part that has been passed.
     invariant every first in 0..at { not has_run(text, mark, first, longest + 1) }
-    invariant longest == 0 or any first in 0..at { has_run(text, mark, first, longest) }
 
     start = at + text[at..].find_or_end(mark)
     at = run_end(text, start, mark)

@@ -54,7 +54,7 @@ pub fn Numerals.write(self, edit out: Text, number: Size) {
   claim out == old out + @spelling(number)
   claim if number <= 0x10_ffff { cost.steps() <= 4 * @max_size() } by {
     counts_rise(0x10_ffff, @digits)
-    prove digits_needed(0x10_ffff, @digits) <= 7 by { cases @digits }
+    prove digits_needed(0x10_ffff, @digits) <= 7
   }
 
   out.add(@prefix)

@@ -5,7 +5,7 @@ part rules/numeric, proofs/numeric
 import cost
 import ./char_set { CharRange, char_at, char_in, is_in_ranges }
 import ./fault { Fault }
-import ./numerals { Digits, Numerals, counts_rise, digits_needed, spelling_begins }
+import ./numerals { Digits, Numerals, digits_needed, spelling_begins }
 import ./proofs/bytes { parts_appear }
 import ./refusal { Refusal }
 import ./rules/tables { is_flaw_of_number }
@@ -55,12 +55,10 @@ pub fn Numeric.new(form: NumericEscape) -> Numeric fails Refusal {
     largest = max(largest, largest_unit(range.last, form.unit))
   }
 
-  proof counts_rise(largest, form.digits)
+  // `largest_unit` may overstate a character's numbers, but never by a digit.
   prove every range in form.ranges {
     digits_needed(largest_unit(range.last, form.unit), form.digits)
       == digits_needed(first_number(range.last, form.unit), form.digits)
-  } by {
-    bound_is_tight(range.last, form.unit, form.digits)
   }
 
   numerals = Numerals(form.prefix, form.suffix, form.digits, form.width, largest)
@@ -186,7 +184,6 @@ fn Numeric.finish_utf8(self, input: [u8], at: Size, lead: Size) -> (Char, Size)?
   var bytes = [try u8.of(lead), 0, 0, 0], end = at
   size = if lead < 0xe0 { 2 } else if lead < 0xf0 { 3 } else { 4 }
   for index in 1..size {
-    invariant at <= end <= input.size
     invariant cost.steps() <= index + 10 * (end - at)
     invariant bytes[0] == lead and @spells_bytes(input, at, end, bytes[1..index])
     invariant every char: Char {
@@ -213,7 +210,6 @@ fn Numeric.finish_utf8(self, input: [u8], at: Size, lead: Size) -> (Char, Size)?
     spec done = bytes[1..index]
     bytes[index] = try u8.of(number)
     proof one_more_byte(self, input, at, end, next, done, bytes[index])
-    prove bytes[1..index + 1] == done + [bytes[index]]
     end = next
   }
 

@@ -64,6 +64,7 @@ proof fn escape_is_read_as_written(escaper: Escaper, input: Str, at: Size, char:
   claim escaper.is_read_as_written(input, at, char)
 
   if escaper.written.get(char) is some(spelling) {
+    // Whatever is written can also be read.
     prove escaper.spellings.meaning(spelling) == char
   } else if escaper.numeric is some(form) {
     number_begins(form, input, at, char)

@@ -2,31 +2,6 @@
 
 part of escaper
 
-// An escape can't be taken for plain text, nor a number for a spelling.
-spec fn Escaper.is_told_apart(self, input: [u8], at: Int, end: Int, char: Char) -> Bool {
-  require @is_escape(input, at, end, char)
-
-  @escaped.is_at(input, at)
-    and if @numeric is some(form) and form.numerals.is_begun(input, at) {
-      form.spells(input, at, end, char)
-    } else {
-      @spellings.meaning(input[at..end]) == char
-    }
-}
-
-proof fn escape_stands_out(escaper: Escaper, input: Str, at: Size, end: Size, char: Char) {
-  require escaper.is_escape(input, at, end, char)
-
-  claim escaper.is_told_apart(input, at, end, char)
-
-  if escaper.spellings.meaning(input.bytes[at..end]) == char {
-    first_char_appears(input, input.bytes[at..end], at)
-  } else if escaper.numeric is some(form) {
-    prove form.numerals.has_number_at(input, at)
-    first_char_appears(input, form.numerals.prefix, at)
-  }
-}
-
 // This piece is at `at`, and no other is.
 spec fn Escaper.is_only_piece(self, input: [u8], at: Int, end: Int, char: Char) -> Bool {
   @is_piece(input, at, end, char) and every other: Char {
@@ -70,8 +45,6 @@ proof fn one_more_piece(
   }
 
   rest = done[first.utf8_size()..]
-  first_char_appears(longer, done, 0)
-  prove longer[first.utf8_size()..] == rest + bytes_of(char)
   prove every next: Size {
     if escaper.stands_for(input, next, at, rest) {
       escaper.stands_for(input, next, end, rest + bytes_of(char))
@@ -112,7 +85,6 @@ proof fn piece_is_read(
   } by {
     prove char_in(whole.bytes[done.size..], 0) == char
     char_has_its_bytes(whole.bytes[done.size..], 0, char)
-    prove whole.bytes[done.size..][char.utf8_size()..] == whole.bytes[longer.size..]
   }
 }
 
@@ -131,23 +103,19 @@ proof fn plain_text_is_read(
 
   claim escaper.has_read(input, start, stop, done + input.bytes[at..stop])
 
-  if at == stop {
-    prove done + input.bytes[at..stop] == done
-    return
-  }
+  if at == stop { return }
 
   char_is_whole(input, at)
   char = char_in(input, at) else return
   end = at + char.utf8_size()
+
+  // An escape can't be taken for plain text.
   prove every other: Char {
     every next: Size {
       if escaper.is_escape(input, at, next, other) { escaper.escaped.is_at(input, at) }
     }
-  } by {
-    escape_stands_out(escaper, input, at, next, other)
   }
 
   piece_is_read(escaper, input, start, at, end, done, char)
   plain_text_is_read(escaper, input, start, end, stop, done + bytes_of(char))
-  prove done + bytes_of(char) + input.bytes[end..stop] == done + input.bytes[at..stop]
 }

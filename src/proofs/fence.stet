@@ -106,6 +106,4 @@ proof fn marks_decide_opening(fence: Fence, input: Str, start: Size, count: Size
     fence.begins_opening(input, start, end)
       == (count >= table.min_marks and follows(input, marks_end, end, table.open_after))
   }
-
-  prove follows(input, start, marks_end, fence.opening_for(max(count, table.min_marks)))
 }

@@ -2,7 +2,7 @@
 
 part of numerals
 
-pub proof fn counts_rise(largest: Int, digits: Digits) {
+proof fn counts_rise(largest: Int, digits: Digits) {
   claim every number in 0..=largest {
     digits_needed(number, digits) <= digits_needed(largest, digits)
   }

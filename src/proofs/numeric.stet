@@ -68,12 +68,8 @@ proof fn one_more_byte(
 
   claim numeric.spells_bytes(input, at, next, bytes + [byte])
 
-  if bytes.size == 0 {
-    prove numeric.spells_bytes(input, next, next, (bytes + [byte])[1..])
-    return
-  }
+  if bytes.size == 0 { return }
 
-  prove (bytes + [byte])[1..] == bytes[1..] + [byte]
   prove every second: Size {
     if numeric.spells_bytes(input, second, end, bytes[1..]) {
       numeric.spells_bytes(input, second, next, bytes[1..] + [byte])
@@ -87,15 +83,4 @@ proof fn only_char(bytes: [u8]) {
   require is_utf8(bytes), bytes.size > 0, bytes.size == utf8_width(bytes[0])
 
   claim char_in(bytes, 0) is some(char) and bytes_of(char) == bytes
-}
-
-// `largest_unit` may overstate a character's numbers, but never by a digit.
-proof fn bound_is_tight(char: Char, unit: Unit, digits: Digits) {
-  claim digits_needed(largest_unit(char, unit), digits)
-    == digits_needed(first_number(char, unit), digits)
-
-  counts_rise(largest_unit(char, unit), digits)
-  counts_rise(first_number(char, unit), digits)
-  prove digits_needed(0x80, digits) == digits_needed(0xff, digits) by { cases digits }
-  prove digits_needed(0xd800, digits) == digits_needed(0xffff, digits) by { cases digits }
 }
