@@ -251,7 +251,10 @@ spec fn Fence.closing_for(self, count: Int) -> [u8] {
 }
 
 spec fn Fence.pads(self, text: Str) -> Bool {
-  @table.padding is some(pad) and needs_padding(text, @table.mark, pad)
+  pad = @table.padding else return false
+  if text.size == 0 { return true }
+  ends = [text[0], text[text.size - 1]]
+  ends.has(@table.mark) or text.size > 1 and ends.all(byte => byte == pad)
 }
 
 spec fn Fence.count_for(self, text: Str) -> Int { @marks_needed(text, @pads(text)) }

@@ -31,6 +31,7 @@ test "content is padded if it would touch the marks, or already looks padded" {
   expect fence.encode("a`") == "`` a` ``"
   expect fence.encode(" a ") == "`  a  `"
   expect fence.encode(" a") == "` a`"
+  expect fence.encode("a ") == "`a `"
   expect fence.encode(" ") == "` `"
   expect fence.encode("") == "`  `"
 }
