@@ -23,6 +23,10 @@
 - A lone surrogate, overlong or incomplete UTF-8, and a number past U+10FFFF are faults.
 - A quotation or a fence that's never closed is reported at the end of the input. An escape that's
   cut short is reported where it begins, and so is part of an Escaper's closing delimiter.
+- Where an escape begins with the whole closing delimiter, a spelling that's cut short is read as
+  that delimiter, and the rest is trailing text. A number that has a digit already is a bad escape.
+- A character that can't be read is a `bad_escape` if some escape begins with it, and otherwise
+  `unescaped`. If a whole number begins there, the reason is `not_a_character`.
 - A wrong opening is reported at the first character that differs.
 - A row that's repeated exactly is accepted.
 - A fence's mark and padding are ASCII. Everything else in a table may be any text.

@@ -111,6 +111,20 @@ test "a faulty number is reported where its character begins" {
   expect escaper.decode(`"aé"`) fails Fault { at: 2, reason: :unescaped('é') }
 }
 
+test "an escape that begins with the closing delimiter wins, once it's whole or has a digit" {
+  expect Escaper(doubling).decode_at("'a''b'", 0) == ("a'b", 6)
+
+  escaper = Escaper(EscapeTable {
+    ..doubling,
+    escapes: [escape('\'', "'q'")],
+    numeric: NumericEscape { ..octal, prefix: "'" },
+  })
+
+  expect escaper.decode("'a'q") fails Fault { at: 3, reason: :trailing_text }
+  expect escaper.decode("'a'8") fails Fault { at: 3, reason: :trailing_text }
+  expect escaper.decode("'a'7") fails Fault { at: 2, reason: :bad_escape }
+}
+
 test "a numeric escape has to stand apart from content, spellings and the delimiter" {
   expect Escaper(EscapeTable { numeric: octal }) fails :imitable_escape(`\`)
   expect Escaper(EscapeTable {
