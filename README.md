@@ -93,19 +93,44 @@ A table is refused if the marks could touch the content, if the mark is in `open
 
 ## What's proved
 
-For every table that's accepted, and every text (proved.stet):
+**Round trips,** for every table that's accepted, and every text (proved.stet):
 - Decoding what was encoded gives back the text.
 - Inside a longer input, the decoder stops exactly where the encoder did. For a fence, that holds
   whatever follows. For an Escaper, it holds if nothing follows, or if there's a closing delimiter
-  and the next byte doesn't make it the start of an escape.
+  and the next byte doesn't make it the start of one of the table's escapes. So anything may follow
+  a JSON string, anything but `"` a CSV field, and anything but `\` a shell word.
+- The output has the table's own delimiters, spellings and form of number, and only the table's
+  characters are escaped. A fence has just the marks and padding that are described above.
 
-Decoding any input comes to an end, no index in the package goes out of range, and a fault's
-position is a character boundary of the input.
+**Tables** (src/rules/tables.stet). A table is refused just if it has one of the flaws listed above,
+and the refusal names one that it has.
 
-These are only tested:
-- that the output uses the table's own spellings and digits, and that sound tables are accepted
-- that malformed input is rejected, with the right reason and at its *first* fault. An Escaper's
-  positions are compared with a model, on every small table and input over a tiny alphabet.
-- that both directions take linear time, on awkward texts of 8 MB (test/large.stet)
+**Any input,** well formed or not (the rest of src/rules/). `decode` and `decode_at` come to an end
+and never panic. They accept just the quotations that the table describes, and return their content.
+Otherwise the fault is on a character boundary, has the right reason, and is the first:
+- If the input doesn't open, it's at the first character that no opening has there.
+- For an Escaper, all before it is plain text and whole escapes, and neither those nor the closing
+  delimiter can be read there.
+- For a fence that opens, it's at the end of an input that has no closing fence.
+- Trailing text is reported where a whole quotation ends.
+
+**Linear time.** For a given table, each of the four calls takes steps in proportion to its text or
+input at most. A `decode_at` that succeeds pays only for the quotation that it reads. Steps are
+Stet's model of work, in which a lookup in a Map costs the size of its key. Checking a table isn't
+covered.
+
+No index in the package goes out of range. The encoders aren't proved never to panic, since their
+output could pass the largest size of a Text, and writing a number recurses once for each digit, 255
+at most. No proof covers running out of memory.
+
+**Checked at run time:** `decode_at` panics if its `start` isn't a character boundary of the input.
+
+**Only tested:**
 - that the presets match their formats. The proofs are about this package's decoder, and another
   program's may differ, as Markdown's and Rust's do over carriage returns.
+- the radix and the case of each kind of `digits`, which the claims share with the code
+- the wording of each refusal and fault
+- time on the clock, for awkward texts and malformed inputs of about 8 MB (test/large.stet)
+
+The definitions in src/rules/ could be wrong themselves, so the tests also compare both decoders
+with separate models, on every small table and short input over a tiny alphabet.
