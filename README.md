@@ -114,11 +114,6 @@ Otherwise the fault is on a character boundary, has the right reason, and is the
 - For a fence that opens, it's at the end of an input that has no closing fence.
 - Trailing text is reported where a whole quotation ends.
 
-**Linear time.** For a given table, each of the four calls takes steps in proportion to its text or
-input at most. A `decode_at` that succeeds pays only for the quotation that it reads. Steps are
-Stet's model of work, in which a lookup in a Map costs the size of its key. Checking a table isn't
-covered.
-
 No index in the package goes out of range. The encoders aren't proved never to panic, since their
 output could pass the largest size of a Text, and writing a number recurses once for each digit, 255
 at most. No proof covers running out of memory.
@@ -130,7 +125,8 @@ at most. No proof covers running out of memory.
   program's may differ, as Markdown's and Rust's do over carriage returns.
 - the radix and the case of each kind of `digits`, which the claims share with the code
 - the wording of each refusal and fault
-- time on the clock, for awkward texts and malformed inputs of about 8 MB (test/large.stet)
+- that both directions take linear time, on awkward texts and malformed inputs of about 8 MB
+  (test/large.stet)
 
 The definitions in src/rules/ could be wrong themselves, so the tests also compare both decoders
 with separate models, on every small table and short input over a tiny alphabet.

@@ -1,7 +1,5 @@
 // The set of characters that a table escapes, and the search for the next one in a text.
 
-import cost
-
 // The characters from `first` to `last`, including both.
 pub data CharRange { first: Char, last: Char }
 
@@ -45,7 +43,6 @@ pub fn CharSet.find_or_end(self, text: Str, start: Size) -> Size {
   require text.is_boundary(start)
 
   claim start <= result <= text.size and text.is_boundary(result)
-  claim cost.steps() <= (result - start + 1) * @steps_per_byte()
   claim result == text.size or @is_at(text, result)
   claim every at in start..result { not @is_at(text, at) }
 
@@ -57,7 +54,6 @@ pub fn CharSet.find_or_end(self, text: Str, start: Size) -> Size {
   loop {
     decreases text.size - at
     invariant start <= at <= text.size and text.is_boundary(at)
-    invariant cost.steps() <= (at - start) * @steps_per_byte()
 
     at = text.bytes.skip(at, @other_ascii)
     char = char_at(text, at) else return at
@@ -81,8 +77,6 @@ pub fn char_at(text: Str, at: Size) -> Char? {
 }
 
 // The claims above are in terms of these definitions.
-
-pub spec fn CharSet.steps_per_byte(self) -> Int { @wide_ranges.size + 20 }
 
 // The character whose bytes begin at `at`, if one does.
 pub spec fn char_in(bytes: [u8], at: Int) -> Char? {

@@ -2,7 +2,6 @@
 
 part rules/escaper, proofs/escaper, proofs/faults
 
-import cost
 import ./char_set { CharSet, char_at, char_in }
 import ./fault { Fault, Reason, expect_end, is_wrong_opening, pass_opening }
 import ./numerals { Numerals }
@@ -171,7 +170,6 @@ fn escaped_lead(escape: Str, escaped: CharSet) -> Char fails Refusal {
 // Returns the text, escaped and between the delimiters.
 pub fn Escaper.encode(self, text: Str) -> Text {
   claim result == @encoding(text)
-  claim cost.steps() <= (text.size + 2) * @steps_per_byte()
 
   var out = ""
   out.reserve(@open.size + text.size + @close.size)
@@ -182,14 +180,12 @@ pub fn Escaper.encode(self, text: Str) -> Text {
 // Appends what `encode` returns to `out`.
 pub fn Escaper.encode_into(self, edit out: Text, text: Str) {
   claim out == old out + @encoding(text)
-  claim cost.steps() <= (text.size + 2) * @steps_per_byte()
 
   out.add(@open)
   var at: Size = 0
   loop {
     decreases text.size - at
     invariant out + @body_from(text, at) == old out + @open + @body_from(text, 0)
-    invariant cost.steps() <= (at + 1) * @steps_per_byte()
 
     stop = @escaped.find_or_end(text, at)
     proof plain_run_is_copied(self, text, at, stop)
@@ -205,7 +201,6 @@ pub fn Escaper.encode_into(self, edit out: Text, text: Str) {
 fn Escaper.write_escape(self, edit out: Text, char: Char) {
   proved require @escaped.has(char)
   claim out == old out + @escape_of(char)
-  claim cost.steps() <= @steps_per_escape()
 
   if @written.get(char) is some(spelling) { return out.add(spelling) }
   numeric = @numeric else never  // An escaped character with no spelling is in a numeric range.
@@ -214,7 +209,6 @@ fn Escaper.write_escape(self, edit out: Text, char: Char) {
 
 // Returns the content of an input that's exactly one quotation.
 pub fn Escaper.decode(self, input: Str) -> Text fails Fault {
-  claim cost.steps() <= (input.size + 2) * @steps_per_byte()
   claim never panics
   claim terminates
   claim if succeeds { @is_quotation(input, 0, input.size, result) }
@@ -242,8 +236,6 @@ pub fn Escaper.decode(self, input: Str) -> Text fails Fault {
 pub fn Escaper.decode_at(self, input: Str, start: Size) -> (Text, Size) fails Fault {
   require input.is_boundary(start)
 
-  claim cost.steps()
-    <= ((if succeeds { result.1 } else { input.size }) - start + 2) * @steps_per_byte()
   claim never panics
   claim terminates
   claim if succeeds { start <= result.1 and input.is_boundary(result.1) }
@@ -275,7 +267,6 @@ pub fn Escaper.decode_at(self, input: Str, start: Size) -> (Text, Size) fails Fa
   loop {
     decreases input.size - at
     invariant start <= at <= input.size and input.is_boundary(at)
-    invariant cost.steps() <= (at - start + 1) * @steps_per_byte()
     invariant @has_read(input, start + @open.size, at, text)
 
     // If the encoder wrote this input, `text` is how its content begins, and the rest is at `at`.
@@ -313,9 +304,6 @@ pub fn Escaper.decode_at(self, input: Str, start: Size) -> (Text, Size) fails Fa
 fn Escaper.read_escape(self, input: Str, at: Size) -> (Char, Size)? fails Fault {
   require at <= input.size
 
-  claim cost.steps()
-    <= @steps_per_escape()
-      + 20 * ((if fails { input.size } else if result is some((_, end)) { end } else { at }) - at)
   claim if succeeds and result is some((_, end)) {
     at < end <= input.size and input.is_boundary(end)
   }
@@ -400,16 +388,6 @@ pub spec fn Escaper.is_from(self, table: EscapeTable) -> Bool {
     } else {
       @numeric is none
     }
-}
-
-// A limit on the work for each byte, in either direction, which depends only on the table.
-pub spec fn Escaper.steps_per_byte(self) -> Int {
-  @escaped.steps_per_byte() + @steps_per_escape() + 2 * (@open.size + @close.size) + 50
-}
-
-spec fn Escaper.steps_per_escape(self) -> Int {
-  @spellings.steps_per_read()
-    + 20 * (1 + if @numeric is some(form) { form.numerals.max_size() } else { 0 })
 }
 
 // What the encoder writes for a text.

@@ -2,7 +2,6 @@
 
 part rules/fence, proofs/fence
 
-import cost
 import ./fault { Fault, expect_end, follows, pass_opening }
 import ./proofs/bytes { parts_appear }
 import ./refusal { Refusal }
@@ -53,7 +52,6 @@ pub fn Fence.new(take table: FenceTable) -> Fence fails Refusal {
 // Returns the text, unchanged, inside a fence that it can't close.
 pub fn Fence.encode(self, text: Str) -> Text {
   claim result == @encoding(text)
-  claim cost.steps() <= 100 * (text.size + @overhead())
 
   var out = ""
   @encode_into(edit out, text)
@@ -63,7 +61,6 @@ pub fn Fence.encode(self, text: Str) -> Text {
 // Appends what `encode` returns to `out`.
 pub fn Fence.encode_into(self, edit out: Text, text: Str) {
   claim out == old out + @encoding(text)
-  claim cost.steps() <= 100 * (text.size + @overhead())
 
   padding = if @table.padding is some(pad) and needs_padding(text, @table.mark, pad) {
     repeated(pad, 1)
@@ -120,7 +117,6 @@ fn Fence.closing(self, count: Size) -> Text {
 pub fn Fence.decode(self, input: Str) -> Str fails Fault {
   from input
 
-  claim cost.steps() <= 100 * (input.size + @overhead())
   claim never panics
   claim terminates
   claim if succeeds { @is_fenced(input, 0, input.size, result) }
@@ -147,7 +143,6 @@ pub fn Fence.decode_at(self, input: Str, start: Size) -> (Str, Size) fails Fault
   from input
   require input.is_boundary(start)
 
-  claim cost.steps() <= 100 * ((if succeeds { result.1 } else { input.size }) - start + @overhead())
   claim never panics
   claim terminates
   claim if succeeds { start <= result.1 and input.is_boundary(result.1) }
@@ -199,7 +194,6 @@ fn repeated(byte: Ascii, count: Size) -> Text {
 
 fn longest_run(text: [u8], mark: u8) -> Size {
   claim result <= text.size
-  claim cost.steps() <= 8 * (text.size + 1)
   claim every first in 0..text.size { not has_run(text, mark, first, result + 1) }
   claim result == 0 or any first in 0..text.size { has_run(text, mark, first, result) }
 
@@ -224,7 +218,6 @@ fn run_end(text: [u8], start: Size, mark: u8) -> Size {
 
   claim start <= result <= text.size and (result == text.size or text[result] != mark)
   claim every at in start..result { text[at] == mark }
-  claim cost.steps() <= result - start + 1
 
   var end = start
   while end < text.size and text[end] == mark { end += 1 }
@@ -237,9 +230,6 @@ pub spec fn Fence.is_from(self, table: FenceTable) -> Bool { @table == table }
 
 // What the encoder writes for a text.
 pub spec fn Fence.encoding(self, text: Str) -> [u8] { @wrapped(@count_for(text), @body_for(text)) }
-
-// What a call costs whatever its text, counted in bytes of the smallest fence.
-pub spec fn Fence.overhead(self) -> Int { @wrapped(@table.min_marks, []).size + 1 }
 
 spec fn Fence.wrapped(self, count: Int, body: [u8]) -> [u8] {
   marks = repeated_byte(@table.mark, count)

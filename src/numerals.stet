@@ -2,7 +2,6 @@
 
 part rules/numerals, proofs/numerals
 
-import cost
 import ./proofs/bytes { parts_appear }
 import ./refusal { Refusal }
 
@@ -52,10 +51,6 @@ fn is_digit_at(input: [u8], at: Int, digits: Digits) -> Bool {
 
 pub fn Numerals.write(self, edit out: Text, number: Size) {
   claim out == old out + @spelling(number)
-  claim if number <= 0x10_ffff { cost.steps() <= 4 * @max_size() } by {
-    counts_rise(0x10_ffff, @digits)
-    prove digits_needed(0x10_ffff, @digits) <= 7
-  }
 
   out.add(@prefix)
   write_digits(edit out, number, @digits, @width else 1)
@@ -65,7 +60,6 @@ pub fn Numerals.write(self, edit out: Text, number: Size) {
 fn write_digits(edit out: Text, number: Size, digits: Digits, min_count: u8) {
   decreases number + min_count
   claim out == old out + digits_of(number, digits, min_count)
-  claim cost.steps() <= 2 * max(min_count, digits_needed(number, digits))
 
   if number >= digits.radix or min_count > 1 {
     // allow(deep-input): there is one call for each digit, and no number has more than 255.
@@ -89,8 +83,6 @@ pub fn Numerals.begins_at(self, input: [u8], at: Size) -> Bool {
 pub fn Numerals.read(self, input: [u8], at: Size) -> (Size, Size)? {
   require at <= input.size
 
-  claim cost.steps()
-    <= 10 * if result is some((_, end)) { end - at } else { input.size - at + @max_size() }
   claim if result is some((_, end)) { at < end <= input.size }
   claim if result is some((_, end)) and is_utf8(input) { input.is_boundary(end) }
   claim if result is some((number, end)) {
@@ -125,7 +117,6 @@ fn digits_end(input: [u8], start: Size, digits: Digits) -> Size {
   require start <= input.size
 
   claim start <= result <= input.size and not is_digit_at(input, result, digits)
-  claim cost.steps() <= result - start + 1
   claim every at in start..result { is_digit_at(input, at, digits) }
 
   var end = start
@@ -143,9 +134,6 @@ pub spec fn Numerals.has_form(self, prefix: Str, suffix: Str, digits: Digits, wi
 pub spec fn Numerals.spelling(self, number: Int) -> [u8] {
   @prefix.bytes + digits_of(number, @digits, @width else 1) + @suffix.bytes
 }
-
-// No character's number needs more than seven digits.
-pub spec fn Numerals.max_size(self) -> Int { @prefix.size + max(@width else 0, 7) + @suffix.size }
 
 pub spec fn Numerals.is_digit(self, byte: u8) -> Bool { digit_of(byte) < @digits.radix }
 

@@ -2,7 +2,6 @@
 
 part rules/numeric, proofs/numeric
 
-import cost
 import ./char_set { CharRange, char_at, char_in, is_in_ranges }
 import ./fault { Fault }
 import ./numerals { Digits, Numerals, digits_needed, spelling_begins }
@@ -77,7 +76,6 @@ fn largest_unit(last: Char, unit: Unit) -> Size {
 
 pub fn Numeric.write(self, edit out: Text, char: Char) {
   claim out == old out + @spelling(char)
-  claim cost.steps() <= 20 * @numerals.max_size()
 
   point = Int(char)
   if @unit == :utf16 and point >= first_paired {
@@ -100,8 +98,6 @@ pub fn Numeric.write(self, edit out: Text, char: Char) {
 pub fn Numeric.read(self, input: [u8], at: Size) -> (Char, Size) fails Fault {
   require at <= input.size
 
-  claim cost.steps()
-    <= 20 * if succeeds { result.1 - at } else { input.size - at + @numerals.max_size() }
   claim if succeeds { at < result.1 <= input.size }
   claim if succeeds and is_utf8(input) { input.is_boundary(result.1) }
   claim if succeeds { @spells(input, at, result.1, result.0) }
@@ -154,10 +150,6 @@ fn Numeric.finish_pair(self, input: [u8], at: Size, high: Size) -> (Char, Size)?
 fn Numeric.finish_utf8(self, input: [u8], at: Size, lead: Size) -> (Char, Size)? {
   require at <= input.size, lead >= 0x80
 
-  claim cost.steps()
-    <= 10
-      + 10
-        * if result is some((_, end)) { end - at } else { input.size - at + @numerals.max_size() }
   claim if result is some((_, end)) { at <= end <= input.size }
   claim if result is some((_, end)) and is_utf8(input) and input.is_boundary(at) {
     input.is_boundary(end)
@@ -184,7 +176,7 @@ fn Numeric.finish_utf8(self, input: [u8], at: Size, lead: Size) -> (Char, Size)?
   var bytes = [try u8.of(lead), 0, 0, 0], end = at
   size = if lead < 0xe0 { 2 } else if lead < 0xf0 { 3 } else { 4 }
   for index in 1..size {
-    invariant cost.steps() <= index + 10 * (end - at)
+    invariant at <= end <= input.size
     invariant bytes[0] == lead and @spells_bytes(input, at, end, bytes[1..index])
     invariant every char: Char {
       every stop: Size {

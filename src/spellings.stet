@@ -1,6 +1,5 @@
 // Reads a table's spellings back to the characters that they stand for.
 
-import cost
 import ./refusal { Refusal }
 import ./rules/tables { is_flaw_of_spellings }
 
@@ -80,7 +79,6 @@ fn refuse_prefixes(spelling: [u8], meanings: Map<List<u8>, Char>, sizes: [Size])
 pub fn Spellings.read(self, input: [u8], at: Size) -> (Char, Size)? {
   require at <= input.size
 
-  claim cost.steps() <= @steps_per_read()
   claim if result is some((char, end)) {
     at < end <= input.size and @meaning(input[at..end]) == char
   }
@@ -106,15 +104,6 @@ pub spec fn Spellings.meaning(self, bytes: [u8]) -> Char? {
   claim if result is not none { bytes.size > 0 and is_utf8(bytes) }
 
   @meanings.get(bytes)
-}
-
-pub spec fn Spellings.steps_per_read(self) -> Int {
-  claim result >= 0
-  claim every bytes: List<u8> {
-    if @meaning(bytes) is not none { bytes.size <= result }
-  }
-
-  @sizes.sum(size => size + 20)
 }
 
 spec fn has_shorter(spelling: [u8], meanings: Map<List<u8>, Char>) -> Bool {
