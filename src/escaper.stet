@@ -256,17 +256,12 @@ pub fn Escaper.decode_at(self, input: Str, start: Size) -> (Text, Size) fails Fa
     }
   }
 
-  prove every original: Text {
-    if @is_written_at(input, start, original) {
-      appears_at(input, @open, start)
-        and @remains(input, start + @open.size, start + @encoding(original).size, original, "")
-    }
-  }
-
   var text = "", at = pass_opening(input, start, @open)
   loop {
     decreases input.size - at
     invariant start <= at <= input.size and input.is_boundary(at)
+
+    // Whoever wrote this input, it has no fault before `at`, and can't be read another way.
     invariant @has_read(input, start + @open.size, at, text)
 
     // If the encoder wrote this input, `text` is how its content begins, and the rest is at `at`.

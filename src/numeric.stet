@@ -176,7 +176,6 @@ fn Numeric.finish_utf8(self, input: [u8], at: Size, lead: Size) -> (Char, Size)?
   var bytes = [try u8.of(lead), 0, 0, 0], end = at
   size = if lead < 0xe0 { 2 } else if lead < 0xf0 { 3 } else { 4 }
   for index in 1..size {
-    invariant at <= end <= input.size
     invariant bytes[0] == lead and @spells_bytes(input, at, end, bytes[1..index])
     invariant every char: Char {
       every stop: Size {
