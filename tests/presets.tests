@@ -100,6 +100,10 @@ test "a Markdown block can hold another" {
   expect Fence(presets.markdown_block("a`b")) fails :mark_in_separator('`')
 }
 
+test "a Markdown block's language can't add lines to the sample" {
+  expect Fence(presets.markdown_block(each("sh\nrm -rf build", "sh\rrm -rf build", "sh\n"))) fails _
+}
+
 test "a raw string in Rust has marks only if it holds a quote" {
   fence = Fence(presets.rust_raw)
   expect fence.encode(`a\#`) == `r"a\#"`
