@@ -34,7 +34,8 @@ fn main() {
 ````
 
 demo/main.stet is a longer tour. `presets` has the tables `json`, `csv`, `shell` and
-`url_component` for an Escaper, and `markdown_block(language)` and `rust_raw` for a Fence.
+`url_component` for an Escaper, and `markdown_block(language)` and `rust_raw` for a Fence. A
+language that holds a line break or a backtick is refused.
 
 ## Calls
 

@@ -2,7 +2,7 @@
 
 pub module
 
-import ./quoting { CharRange, Escape, EscapeTable, FenceTable, NumericEscape }
+import ./quoting { CharRange, Escape, EscapeTable, FenceTable, NumericEscape, Refusal }
 
 // A JSON string (RFC 8259). A lone surrogate is a fault, since no Text can hold one.
 pub const json: EscapeTable = EscapeTable {
@@ -62,7 +62,9 @@ pub const url_component: EscapeTable = EscapeTable {
 
 // A Markdown code block, to be put on lines of its own and not indented. The newline before the
 // closing fence is always added, so content that ends with one shows a blank last line.
-pub fn markdown_block(language: Str = "") -> FenceTable {
+pub fn markdown_block(language: Str = "") -> FenceTable fails Refusal {
+  // Markdown would show whatever follows the break as part of the content.
+  if language.has('\n') or language.has('\r') { fail :line_break_in_language }
   FenceTable { mark: '`', min_marks: 3, open_after: "{language}\n", close_before: "\n" }
 }
 

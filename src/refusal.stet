@@ -29,6 +29,8 @@ pub type Refusal =
   | mark_in_separator(Char)
   // A fence may have no marks, and has no `close_before` to end the content then.
   | vanishing_fence
+  // A Markdown block's language holds a line break, so the rest of it would be taken for content.
+  | line_break_in_language
 
 Refusal is Shown {
   fn text(self) -> Text {
@@ -54,6 +56,7 @@ Refusal is Shown {
       :mark_in_separator(mark) =>
         "the mark {char_name(mark)} can't be in open_after, close_before or padding"
       :vanishing_fence => "the fence needs close_before, or at least one mark"
+      :line_break_in_language => "a code block's language has to be on one line"
     }
   }
 }

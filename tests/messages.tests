@@ -20,6 +20,7 @@ test refusal_message {
   :no_separator                    => "the fence needs padding, or both open_after and close_before"
   :mark_in_separator('#')          => "the mark `#` can't be in open_after, close_before or padding"
   :vanishing_fence                 => "the fence needs close_before, or at least one mark"
+  :line_break_in_language          => "a code block's language has to be on one line"
 }
 
 fn fault_message(reason: Reason) -> Text { "{Fault { at: 3, reason }}" }

@@ -101,7 +101,8 @@ test "a Markdown block can hold another" {
 }
 
 test "a Markdown block's language can't add lines to the sample" {
-  expect Fence(presets.markdown_block(each("sh\nrm -rf build", "sh\rrm -rf build", "sh\n"))) fails _
+  language = each("sh\nrm -rf build", "sh\rrm -rf build", "sh\n")
+  expect presets.markdown_block(language) fails :line_break_in_language
 }
 
 test "a raw string in Rust has marks only if it holds a quote" {
