@@ -1,4 +1,4 @@
-import quoting { CharRange, Escape, EscapeTable, Escaper, Fault, NumericEscape }
+import quoting { CharRange, Escape, EscapeTable, Escaper, Fault, NumericEscape, Unit }
 
 fn escape(char: Char, spelling: Str) -> Escape { Escape { char, spelling } }
 
@@ -138,4 +138,14 @@ test "a numeric escape has to stand apart from content, spellings and the delimi
   }) fails :ambiguous_with_number(`\n`)
 
   expect Escaper(EscapeTable { ..with_octal, close: `\7` }) fails :hidden_delimiter(`\`)
+}
+
+test "a width that's too narrow is refused for a number that the table has" {
+  (unit, width, char, numbers) =
+    each((Unit.utf8, u8(2), 'é', [0xc3, 0xa9]), (Unit.utf16, u8(4), '😀', [0xd83d, 0xde00]))
+
+  ranges: List<CharRange> = [CharRange { first: char, last: char }]
+  numeric = NumericEscape { ranges, prefix: `\`, digits: :decimal, width, unit }
+  expect Escaper(EscapeTable { ..backslashes, numeric }) fails :too_few_digits(number)
+    and numbers.has(number)
 }
