@@ -53,12 +53,19 @@ pub spec fn is_flaw_of_number(form: NumericEscape, refusal: Refusal) -> Bool {
       form.width is none and (form.suffix.size == 0 or digit_of(form.suffix[0]) < form.digits.radix)
     :too_few_digits(number) => form.width is some(width)
       and digits_needed(number, form.digits) > width
-      and (width == 0 or any range in form.ranges {
-        digits_needed(first_number(range.last, form.unit), form.digits) > width
-      })
+      and (width == 0 and number == 0 or has_number(form, number))
     :backward_range(first, last) => first > last
       and any range in form.ranges { range.first == first and range.last == last }
     else => false
+  }
+}
+
+// Some character in the form's ranges begins with this number.
+pub spec fn has_number(form: NumericEscape, number: Int) -> Bool {
+  any range in form.ranges {
+    any char: Char {
+      range.first <= char <= range.last and first_number(char, form.unit) == number
+    }
   }
 }
 
