@@ -18,7 +18,7 @@ pub type Numerals { pub readonly prefix: Text, suffix: Text, digits: Digits, wid
   claim @prefix.size > 0
   claim if @width is none { @suffix.size > 0 and not is_digit_at(@suffix, 0, @digits) }
 
-// `largest` is the largest number that will be written.
+// No number that will be written has more digits than `largest`.
 pub fn Numerals.new(prefix: Str, suffix: Str, digits: Digits, width: u8?, largest: Size) -> Numerals
     fails Refusal {
   claim if succeeds { result.has_form(prefix, suffix, digits, width) }

@@ -44,14 +44,15 @@ pub fn Numeric.new(form: NumericEscape) -> Numeric fails Refusal {
     }
   }
 
+  // No number in a range has more digits than the first of its last character.
   var largest: Size = 0
   for index, range in form.ranges {
-    invariant every done in form.ranges[..index] { largest_unit(done.last, form.unit) <= largest }
+    invariant every done in form.ranges[..index] { first_number(done.last, form.unit) <= largest }
     invariant largest == 0
-      or any done in form.ranges[..index] { largest_unit(done.last, form.unit) == largest }
+      or any done in form.ranges[..index] { first_number(done.last, form.unit) == largest }
 
     if range.first > range.last { fail :backward_range(range.first, range.last) }
-    largest = max(largest, largest_unit(range.last, form.unit))
+    largest = max(largest, lead_of(range.last, form.unit))
   }
 
   // `largest_unit` may overstate a character's numbers, but never by a digit.
@@ -64,13 +65,15 @@ pub fn Numeric.new(form: NumericEscape) -> Numeric fails Refusal {
   Numeric { numerals, unit: form.unit }
 }
 
-// No character up to `last` is written with a larger number than this.
-fn largest_unit(last: Char, unit: Unit) -> Size {
-  point = Int(last)
+// The first of the numbers that a character is written with.
+fn lead_of(char: Char, unit: Unit) -> Size {
+  claim result == first_number(char, unit)
+
+  point = Int(char)
   match unit {
-    :code_point => point
-    :utf16 => min(point, 0xffff)
-    :utf8 => if point < 0x80 { point } else { 0xff }
+    :utf16 if point >= first_paired => high_surrogates + (point - first_paired) / 0x400
+    :utf8 => "{char}"[0]
+    else => point
   }
 }
 
@@ -79,7 +82,7 @@ pub fn Numeric.write(self, edit out: Text, char: Char) {
 
   point = Int(char)
   if @unit == :utf16 and point >= first_paired {
-    @numerals.write(edit out, high_surrogates + (point - first_paired) / 0x400)
+    @numerals.write(edit out, lead_of(char, @unit))
     @numerals.write(edit out, low_surrogates + point % 0x400)
   } else if @unit == :utf8 and point >= 0x80 {
     text = "{char}"
@@ -245,6 +248,16 @@ pub spec fn bytes_of(char: Char) -> [u8] {
 
 spec fn Numeric.spelled_bytes(self, bytes: [u8]) -> [u8] {
   if bytes.size == 0 { [] } else { @numerals.spelling(bytes[0]) + @spelled_bytes(bytes[1..]) }
+}
+
+// No character up to `last` is written with a larger number than this.
+spec fn largest_unit(last: Char, unit: Unit) -> Int {
+  point = Int(last)
+  match unit {
+    :code_point => point
+    :utf16 => min(point, 0xffff)
+    :utf8 => if point < 0x80 { point } else { 0xff }
+  }
 }
 
 pub spec fn Numeric.can_write(self, char: Char) -> Bool {

@@ -47,7 +47,7 @@ test "UTF-8 can't be cut short, overlong, a surrogate or more than bytes" {
 test "the width has to hold the numbers of every range" {
   two_digits = NumericEscape { ranges: [everything], prefix: "%", width: 2 }
   expect Numeric(two_digits) fails :too_few_digits(0x10_ffff)
-  expect Numeric(NumericEscape { ..two_digits, unit: :utf16 }) fails :too_few_digits(0xffff)
+  expect Numeric(NumericEscape { ..two_digits, unit: :utf16 }) fails :too_few_digits(0xdbff)
   expect Numeric(NumericEscape { ..two_digits, unit: :utf8 }) succeeds
   expect Numeric(NumericEscape {
     ..two_digits,

@@ -19,7 +19,7 @@ pub type Refusal =
   | empty_prefix
   // The numeric escape has neither a width nor a suffix that ends its digits.
   | endless_number
-  // The numeric escape's width has no room for this number, which it has to write.
+  // The numeric escape's width has no room for this number, of a character in its ranges.
   | too_few_digits(Size)
   // A range's first character comes after its last.
   | backward_range(Char, Char)
