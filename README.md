@@ -115,9 +115,9 @@ Otherwise the fault is on a character boundary, has the right reason, and is the
 - For a fence that opens, it's at the end of an input that has no closing fence.
 - Trailing text is reported where a whole quotation ends.
 
-No index in the package goes out of range. The encoders aren't proved never to panic, since their
-output could pass the largest size of a Text, and writing a number recurses once for each digit, 255
-at most. No proof covers running out of memory.
+**Any table and any text.** Checking a table and encoding come to an end and never panic, provided
+that there's stack for a numeric escape. That takes one call for each digit of a number, which is
+255 at most, however long the text is. No proof covers running out of memory.
 
 **Checked at run time:** `decode_at` panics if its `start` isn't a character boundary of the input.
 

@@ -12,6 +12,7 @@ pub proof fn escaper_round_trips(escaper: Escaper, text: Str) {
 // The decoder stops exactly where the encoder did, unless the next byte turns the closing delimiter
 // into the start of an escape.
 pub fn quotation_ends_where_written(escaper: Escaper, before: Str, text: Str, after: Str) -> Bool {
+  claim never panics except ["deep recursion"]
   claim if after.is_empty() or escaper.may_precede(after[0]) { succeeds and result }
 
   var line: Text = before
@@ -57,6 +58,7 @@ pub proof fn fence_round_trips(fence: Fence, text: Str) {
 
 // The decoder stops exactly where the encoder did, whatever is inside the fence or around it.
 pub fn fence_ends_where_written(fence: Fence, before: Str, text: Str, after: Str) -> Bool {
+  claim never panics
   claim succeeds and result
 
   var line: Text = before

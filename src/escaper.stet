@@ -61,6 +61,8 @@ pub type Escaper {
   }
 
 pub fn Escaper.new(table: EscapeTable) -> Escaper fails Refusal {
+  claim never panics except ["deep recursion"]
+  claim terminates
   claim if succeeds { result.is_from(table) }
   claim if fails Refusal(refusal) { is_flaw_of_escaper(table, refusal) }
   claim if succeeds {
@@ -169,6 +171,8 @@ fn escaped_lead(escape: Str, escaped: CharSet) -> Char fails Refusal {
 
 // Returns the text, escaped and between the delimiters.
 pub fn Escaper.encode(self, text: Str) -> Text {
+  claim never panics except ["deep recursion"]
+  claim terminates
   claim result == @encoding(text)
 
   var out = ""
@@ -179,6 +183,8 @@ pub fn Escaper.encode(self, text: Str) -> Text {
 
 // Appends what `encode` returns to `out`.
 pub fn Escaper.encode_into(self, edit out: Text, text: Str) {
+  claim never panics except ["deep recursion"]
+  claim terminates
   claim out == old out + @encoding(text)
 
   out.add(@open)

@@ -30,6 +30,8 @@ pub type Fence { table: FenceTable }
   claim if @table.min_marks == 0 { @table.close_before.size > 0 }
 
 pub fn Fence.new(take table: FenceTable) -> Fence fails Refusal {
+  claim never panics
+  claim terminates
   claim if succeeds { result.is_from(old table) }
   claim if fails Refusal(refusal) { is_flaw_of_fence(old table, refusal) }
   claim if succeeds {
@@ -51,6 +53,8 @@ pub fn Fence.new(take table: FenceTable) -> Fence fails Refusal {
 
 // Returns the text, unchanged, inside a fence that it can't close.
 pub fn Fence.encode(self, text: Str) -> Text {
+  claim never panics
+  claim terminates
   claim result == @encoding(text)
 
   var out = ""
@@ -60,6 +64,8 @@ pub fn Fence.encode(self, text: Str) -> Text {
 
 // Appends what `encode` returns to `out`.
 pub fn Fence.encode_into(self, edit out: Text, text: Str) {
+  claim never panics
+  claim terminates
   claim out == old out + @encoding(text)
 
   padding = if @table.padding is some(pad) and needs_padding(text, @table.mark, pad) {
