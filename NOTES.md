@@ -8,6 +8,10 @@
   escape does, even if the two agree, as with `&#39;` beside `&#…;`.
 - **Does "the rest" mean every character without a spelling?** It's taken to mean the rest of those
   that need escaping, so a numeric escape lists the ranges that it's for.
+- **Where is the fault, if a damaged escape begins with the closing delimiter?** Say that `'` both
+  closes a quotation and is the prefix of three-digit numbers. Then `'a'7` is a bad escape at byte
+  2, even for `decode_at`. It could be read as `'a'` and trailing text, as a spelling that's cut
+  short is, but then `decode_at` would return part of a damaged quotation with no fault.
 
 ## Rules that must always hold
 1. What I encode decodes to exactly what I started with, whatever it holds.

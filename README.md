@@ -111,7 +111,8 @@ and never panic. They accept just the quotations that the table describes, and r
 Otherwise the fault is on a character boundary, has the right reason, and is the first:
 - If the input doesn't open, it's at the first character that no opening has there.
 - For an Escaper, all before it is plain text and whole escapes, and neither those nor the closing
-  delimiter can be read there.
+  delimiter can be read there. A number's prefix and a digit are never read as that delimiter, even
+  if they begin with it and the number is malformed.
 - For a fence that opens, it's at the end of an input that has no closing fence.
 - Trailing text is reported where a whole quotation ends.
 

@@ -28,7 +28,7 @@ pub fn model_decode(table: EscapeTable, input: Str) -> Decoded {
 
   rest = input[at..]
   if rest == table.close { return :text(text) }
-  if table.close != "" and rest.starts_with(table.close) {
+  if table.close != "" and rest.starts_with(table.close) and not has_first_digit(table, rest) {
     return :fault(Fault { at: at + table.close.size, reason: :trailing_text })
   }
 
@@ -81,6 +81,12 @@ fn first_number(form: NumericEscape, rest: Str) -> (Int, Int)? {
   if count == 0 or form.width is some(width) and count < width { return none }
   after = try rest[form.prefix.size + count..].strip_prefix(form.suffix)
   (number, rest.size - after.size)
+}
+
+// A number that has got this far isn't taken for the closing delimiter, even if it's malformed.
+fn has_first_digit(table: EscapeTable, rest: Str) -> Bool {
+  form = table.numeric else return false
+  first_number(NumericEscape { ..form, width: 1, suffix: "" }, rest) is not none
 }
 
 // The character that has exactly these numbers.

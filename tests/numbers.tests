@@ -1,6 +1,6 @@
 // Tries every form of numeric escape against the model, with numbers at the edges of each unit.
 
-import quoting { CharRange, Digits, EscapeTable, Escaper, NumericEscape, Unit }
+import quoting { CharRange, Digits, Escape, EscapeTable, Escaper, NumericEscape, Unit }
 import ./escape_model { model_decode, real_decode }
 import ./helpers { joinings }
 
@@ -36,4 +36,15 @@ test "sequences of UTF-8 are read as the model reads them" {
   numbers = edges.words().map(digits => "%#{digits};")
   form = NumericEscape { ..percent, unit: :utf8 }
   expect_as_model(form, joinings(4, numbers.map(number => number[..])))
+}
+
+test "a number that begins with the closing delimiter is read as the model reads it" {
+  (prefix, width) = each(("%", some(u8(2))), ("%#", some(u8(2))), ("%", none), ("%#", none))
+  escapes: List<Escape> = [Escape { char: '%', spelling: "%g%" }]
+  numeric = NumericEscape { ..percent, prefix, width, unit: :utf8 }
+  table = EscapeTable { close: "%", escapes, numeric }
+  escaper = Escaper(table)
+  for input in joinings(5, ["%", "#", "g", "1", "C3", ";"]) {
+    expect real_decode(escaper, input) == model_decode(table, input)
+  }
 }
