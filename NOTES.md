@@ -1,11 +1,20 @@
 # Notes
 
 ## Open questions
+- **Should encoding refuse text that a format can't carry?** Today it can't fail, and the promises
+  are about this package's decoder. So `url_component` passes `..` into a path, and rustc drops the
+  CR of a CR LF from a `rust_raw` string. README.md lists these. No escape mends them, so the
+  alternative is a table that lists what's forbidden, and an `encode` that can fail.
+- **Should a fence read other people's Markdown?** Today it only has to read what it wrote, and it
+  misreads some valid blocks, as README.md says. The alternative is a kind of fence that closes only
+  on a line of its own.
 - **May a table be refused that would have worked?** The spec only says that harmful tables are
   refused. The checks here are simple enough to explain, so they refuse a few harmless ones too.
   The *first* character of the closing delimiter and of every escape has to be escaped, even where
   escaping a later one would do, as with the `>` of `]]>`. And no spelling may begin as a numeric
-  escape does, even if the two agree, as with `&#39;` beside `&#…;`.
+  escape does, even if the two agree, as with `&#39;` beside `&#…;`, where putting `'` in the
+  ranges gives the same output. And a width has to hold all of its ranges, even a character that has
+  a spelling.
 - **Does "the rest" mean every character without a spelling?** It's taken to mean the rest of those
   that need escaping, so a numeric escape lists the ranges that it's for.
 - **Where is the fault, if a damaged escape begins with the closing delimiter?** Say that `'` both

@@ -37,6 +37,19 @@ demo/main.stet is a longer tour. `presets` has the tables `json`, `csv`, `shell`
 `url_component` for an Escaper, and `markdown_block(language)` and `rust_raw` for a Fence. A
 language that holds a line break or a backtick is refused.
 
+Encoding can't fail, so check for these yourself if another program will read the output.
+
+| Preset | What that program won't get back |
+|-|-|
+| `url_component` | `.` or `..` as a segment of a path. `/users/../profile` leads to `/profile`. |
+| `shell` | U+0000, which a shell drops or rejects. |
+| `rust_raw` | A carriage return, or text that needs more than 255 marks. CR LF silently becomes LF. |
+| `markdown_block` | U+0000, or which kind of line ending the text had. |
+
+`markdown_block` decodes the blocks that it wrote, and isn't a Markdown parser. In other people's
+Markdown, it reads past the end of a block that has no lines, and stops at a line that only begins
+like the closing fence.
+
 ## Calls
 
 `Escaper(table)` and `Fence(table)` check a table, and fail with a `Refusal`. Make one once and keep
@@ -124,7 +137,8 @@ that there's stack for a numeric escape. That takes one call for each digit of a
 
 **Only tested:**
 - that the presets match their formats. The proofs are about this package's decoder, and another
-  program's may differ, as Markdown's and Rust's do over carriage returns.
+  program's may differ, as listed above. The tests compare JSON and URLs with Stet's libraries, and
+  Markdown with a model of CommonMark. CSV, the shell and Rust only have examples.
 - the radix and the case of each kind of `digits`, which the claims share with the code
 - the wording of each refusal and fault
 - that both directions take linear time, on awkward texts and malformed inputs of about 8 MB

@@ -42,7 +42,8 @@ pub const shell: EscapeTable = EscapeTable {
 }
 
 // A segment of a URL's path or a value in its query, with all but the unreserved characters of
-// RFC 3986 escaped.
+// RFC 3986 escaped. Keep `.` and `..` out of a path yourself, since they'd change which one it
+// names, and browsers treat `%2E%2E` the same way.
 pub const url_component: EscapeTable = EscapeTable {
   numeric: NumericEscape {
     ranges: [
@@ -62,13 +63,17 @@ pub const url_component: EscapeTable = EscapeTable {
 
 // A Markdown code block, to be put on lines of its own and not indented. The newline before the
 // closing fence is always added, so content that ends with one shows a blank last line.
+//
+// Use it to decode only the blocks that it wrote. It isn't a Markdown parser, and misreads others,
+// such as one with no lines, or one with a line that only begins like the closing fence.
 pub fn markdown_block(language: Str = "") -> FenceTable fails Refusal {
   // Markdown would show whatever follows the break as part of the content.
   if language.has('\n') or language.has('\r') { fail :line_break_in_language }
   FenceTable { mark: '`', min_marks: 3, open_after: "{language}\n", close_before: "\n" }
 }
 
-// A raw string in Rust. Rust's own compiler takes at most 255 marks, and keeps no carriage return.
+// A raw string in Rust. Rust's own compiler takes at most 255 marks. It silently turns CR LF into
+// LF, and rejects any other carriage return.
 pub const rust_raw: FenceTable = FenceTable {
   mark: '#',
   min_marks: 0,
