@@ -61,6 +61,9 @@ pub const url_component: EscapeTable = EscapeTable {
   },
 }
 
+// A segment of a URL's path.
+pub const url_segment: EscapeTable = url_component
+
 // A Markdown code block, to be put on lines of its own and not indented. The newline before the
 // closing fence is always added, so content that ends with one shows a blank last line.
 //

@@ -12,6 +12,7 @@ import ./src/char_set
 import ./src/escaper
 import ./src/fault
 import ./src/fence
+import ./src/forbidden
 import ./src/numerals
 import ./src/numeric
 import ./src/refusal
@@ -31,3 +32,5 @@ pub type Fence = fence.Fence
 pub type Refusal = refusal.Refusal
 pub type Fault = fault.Fault
 pub type Reason = fault.Reason
+pub type Unencodable = forbidden.Unencodable
+pub type Restriction = forbidden.Restriction

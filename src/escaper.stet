@@ -4,6 +4,7 @@ part rules/escaper, proofs/escaper, proofs/faults
 
 import ./char_set { CharSet, char_at, char_in }
 import ./fault { Fault, Reason, expect_end, is_wrong_opening, pass_opening }
+import ./forbidden { Unencodable }
 import ./numerals { Numerals }
 import ./numeric { Numeric, NumericEscape, bytes_of, number_begins }
 import ./proofs/bytes { parts_appear }
@@ -180,6 +181,9 @@ pub fn Escaper.encode(self, text: Str) -> Text {
   @encode_into(edit out, text)
   out
 }
+
+// Returns what `encode` does, or fails at the first place in the text that the table rules out.
+pub fn Escaper.encode_checked(self, text: Str) -> Text fails Unencodable { @encode(text) }
 
 // Appends what `encode` returns to `out`.
 pub fn Escaper.encode_into(self, edit out: Text, text: Str) {

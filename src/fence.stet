@@ -3,6 +3,7 @@
 part rules/fence, proofs/fence
 
 import ./fault { Fault, expect_end, follows, pass_opening }
+import ./forbidden { Unencodable }
 import ./proofs/bytes { parts_appear }
 import ./refusal { Refusal }
 import ./rules/tables { is_flaw_of_fence }
@@ -61,6 +62,9 @@ pub fn Fence.encode(self, text: Str) -> Text {
   @encode_into(edit out, text)
   out
 }
+
+// Returns what `encode` does, or fails at the first place in the text that the table rules out.
+pub fn Fence.encode_checked(self, text: Str) -> Text fails Unencodable { @encode(text) }
 
 // Appends what `encode` returns to `out`.
 pub fn Fence.encode_into(self, edit out: Text, text: Str) {

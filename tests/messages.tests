@@ -1,6 +1,6 @@
 // A message is all that most users see of a refusal or a fault.
 
-import quoting { Fault, Reason, Refusal }
+import quoting { Fault, Reason, Refusal, Restriction, Unencodable }
 
 fn refusal_message(refusal: Refusal) -> Text { "{refusal}" }
 
@@ -32,4 +32,12 @@ test fault_message {
   :bad_escape      => "at byte 3: unknown or malformed escape"
   :not_a_character => "at byte 3: this numeric escape doesn't spell a whole, valid character"
   :trailing_text   => "at byte 3: unexpected text after the closing delimiter"
+}
+
+fn unencodable_message(reason: Restriction) -> Text { "{Unencodable { at: 3, reason }}" }
+
+test unencodable_message {
+  :forbidden_text       => "at byte 3: the format can't carry this text as a whole"
+  :forbidden_char('\r') => "at byte 3: the format can't carry U+000D"
+  :too_many_marks       => "at byte 3: this run of marks needs a longer fence than the format allows"
 }

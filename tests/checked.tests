@@ -1,0 +1,65 @@
+// The checked encoding tells of text that a format would lose.
+
+import quoting { Escaper, Fence, Unencodable }
+import quoting/presets
+
+fn hashes(count: Size) -> Text { "#".repeat(count) }
+
+test "a raw string in Rust can't carry a CR, which plain encoding still writes" {
+  fence = Fence(presets.rust_raw)
+  expect fence.encode("é\r\n") == "r\"é\r\n\""
+  expect fence.decode("r\"é\r\n\"") == "é\r\n"
+  expect fence.encode_checked("é\r\n") fails Unencodable { at: 2, reason: :forbidden_char('\r') }
+}
+
+test "a raw string in Rust has 255 marks at most" {
+  fence = Fence(presets.rust_raw)
+  expect fence.encode_checked(`"` + hashes(254)) == "r{hashes(255)}\"\"{hashes(254)}\"{hashes(255)}"
+  expect fence.encode_checked(hashes(300)) == "r\"{hashes(300)}\""
+  expect fence.encode_checked(`"` + hashes(255)) fails Unencodable {
+    at: 1,
+    reason: :too_many_marks,
+  }
+}
+
+test "the earlier of a CR and too many marks is reported" {
+  fence = Fence(presets.rust_raw)
+  expect fence.encode_checked("a\"{hashes(255)}\r") fails Unencodable {
+    at: 2,
+    reason: :too_many_marks,
+  }
+
+  expect fence.encode_checked("\r\"{hashes(255)}") fails Unencodable {
+    at: 0,
+    reason: :forbidden_char('\r'),
+  }
+}
+
+test "a segment of a path can't be . or .., though a value in a query can" {
+  segment = Escaper(presets.url_segment)
+  expect segment.encode_checked("...") == "..."
+  expect segment.encode_checked("../x") == "..%2Fx"
+  expect Escaper(presets.url_component).encode_checked("..") == ".."
+  expect segment.encode_checked(each(".", "..")) fails Unencodable {
+    at: 0,
+    reason: :forbidden_text,
+  }
+}
+
+test "a word for the shell can't carry U+0000" {
+  shell = Escaper(presets.shell)
+  expect shell.encode_checked("it's") == `'it'\''s'`
+  expect shell.encode_checked("a\u{0}b") fails Unencodable {
+    at: 1,
+    reason: :forbidden_char('\u{0}'),
+  }
+}
+
+test "a Markdown block can't carry a CR or U+0000" {
+  block = Fence(presets.markdown_block("sh"))
+  char = each('\r', '\u{0}')
+  expect block.encode_checked("make{char}\n") fails Unencodable {
+    at: 4,
+    reason: :forbidden_char(named),
+  } and named == char
+}
