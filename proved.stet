@@ -67,3 +67,36 @@ pub fn fence_ends_where_written(fence: Fence, before: Str, text: Str, after: Str
   line.add(after)
   fence.decode_at(line, before.size) == (text, end)
 }
+
+// The rest are about the harm that the presets' restrictions are there to prevent. Each is in terms
+// of the output, which is all that another program sees.
+
+// A checked segment never leads to another path.
+pub fn url_segment_stays_in_place(text: Str) -> Text {
+  claim if succeeds { result != "." and result != ".." }
+
+  Escaper(presets.url_segment).encode_checked(text)
+}
+
+// A checked word has nothing for a shell to drop.
+pub fn shell_word_has_no_nul(text: Str) -> Text {
+  claim if succeeds { not result.bytes.has(0) }
+
+  Escaper(presets.shell).encode_checked(text)
+}
+
+// A checked raw string has no CR for Rust to drop, and doesn't open with 256 marks.
+pub fn rust_keeps_raw_string(text: Str) -> Text {
+  claim if succeeds { not result.bytes.has('\r') }
+  claim if succeeds { not appears_at(result, repeated_byte('#', 256), 1) }
+
+  Fence(presets.rust_raw).encode_checked(text)
+}
+
+// A checked block has nothing for Markdown to replace, unless its language does.
+pub fn markdown_keeps_block(language: Str, text: Str) -> Text {
+  claim if succeeds { not result.bytes.has('\r') }
+  claim if succeeds and not language.bytes.has(0) { not result.bytes.has(0) }
+
+  Fence(presets.markdown_block(language)).encode_checked(text)
+}

@@ -2,13 +2,14 @@
 
 part rules/escaper, proofs/escaper, proofs/faults
 
-import ./char_set { CharSet, char_at, char_in }
+import ./char_set { CharRange, CharSet, char_at, char_in }
 import ./fault { Fault, Reason, expect_end, is_wrong_opening, pass_opening }
-import ./forbidden { Unencodable }
+import ./forbidden { Restriction, Unencodable }
 import ./numerals { Numerals }
 import ./numeric { Numeric, NumericEscape, bytes_of, number_begins }
 import ./proofs/bytes { parts_appear }
 import ./refusal { Refusal }
+import ./rules/restrictions { comes_first, forbids }
 import ./rules/tables { has_spelling, is_escaped, is_flaw_of_escaper, is_spelled_twice }
 import ./spellings { Escape, Spellings }
 
@@ -23,6 +24,9 @@ pub data EscapeTable {
   aliases: List<Escape> = [],
   // More characters to escape, by number. Any character may be read in this form.
   numeric: NumericEscape? = none,
+  // What the format can't carry, as whole texts and as characters. Only `encode_checked` looks.
+  forbidden_texts: List<Text> = [],
+  forbidden_chars: List<CharRange> = [],
 }
 
 // The encoder and decoder for a table that has been checked.
@@ -183,7 +187,28 @@ pub fn Escaper.encode(self, text: Str) -> Text {
 }
 
 // Returns what `encode` does, or fails at the first place in the text that the table rules out.
-pub fn Escaper.encode_checked(self, text: Str) -> Text fails Unencodable { @encode(text) }
+pub fn Escaper.encode_checked(self, text: Str) -> Text fails Unencodable {
+  claim never panics except ["deep recursion"]
+  claim terminates
+  claim if succeeds { result == @encoding(text) }
+  claim every table: EscapeTable {
+    if @is_from(table) and fails Unencodable(found) {
+      rules_out(table, text, found.at, found.reason)
+    }
+  }
+
+  claim every table: EscapeTable {
+    every at: Size {
+      every reason: Restriction {
+        if @is_from(table) and rules_out(table, text, at, reason) {
+          fails Unencodable(found) and comes_first(found, at, reason)
+        }
+      }
+    }
+  }
+
+  @encode(text)
+}
 
 // Appends what `encode` returns to `out`.
 pub fn Escaper.encode_into(self, edit out: Text, text: Str) {
@@ -393,6 +418,10 @@ pub spec fn Escaper.is_from(self, table: EscapeTable) -> Bool {
     } else {
       @numeric is none
     }
+}
+
+spec fn rules_out(table: EscapeTable, text: Str, at: Int, reason: Restriction) -> Bool {
+  forbids(table.forbidden_texts, table.forbidden_chars, text, at, reason)
 }
 
 // What the encoder writes for a text.

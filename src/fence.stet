@@ -2,10 +2,12 @@
 
 part rules/fence, proofs/fence
 
+import ./char_set { CharRange }
 import ./fault { Fault, expect_end, follows, pass_opening }
-import ./forbidden { Unencodable }
+import ./forbidden { Restriction, Unencodable }
 import ./proofs/bytes { parts_appear }
 import ./refusal { Refusal }
+import ./rules/restrictions { comes_first, forbids }
 import ./rules/tables { is_flaw_of_fence }
 
 // A family of fences, as plain data. Both ends have a run of marks, of the same length:
@@ -21,6 +23,11 @@ pub data FenceTable {
   // Keeps the content from touching the marks, where `open_after` or `close_before` is empty. One
   // goes on each side of content that needs it, and is taken off again by the decoder.
   padding: Ascii? = none,
+  // What the format can't carry, as whole texts and as characters. Only `encode_checked` looks.
+  forbidden_texts: List<Text> = [],
+  forbidden_chars: List<CharRange> = [],
+  // The most marks that the format allows in a fence. This too is only for `encode_checked`.
+  max_marks: Size? = none,
 }
 
 // The encoder and decoder for a family of fences that has been checked.
@@ -64,7 +71,22 @@ pub fn Fence.encode(self, text: Str) -> Text {
 }
 
 // Returns what `encode` does, or fails at the first place in the text that the table rules out.
-pub fn Fence.encode_checked(self, text: Str) -> Text fails Unencodable { @encode(text) }
+pub fn Fence.encode_checked(self, text: Str) -> Text fails Unencodable {
+  claim never panics
+  claim terminates
+  claim if succeeds { result == @encoding(text) }
+  claim if succeeds and @table.max_marks is some(limit) { @count_for(text) <= limit }
+  claim if fails Unencodable(found) { @rules_out(text, found.at, found.reason) }
+  claim every at: Size {
+    every reason: Restriction {
+      if @rules_out(text, at, reason) {
+        fails Unencodable(found) and comes_first(found, at, reason)
+      }
+    }
+  }
+
+  @encode(text)
+}
 
 // Appends what `encode` returns to `out`.
 pub fn Fence.encode_into(self, edit out: Text, text: Str) {
@@ -237,6 +259,15 @@ fn run_end(text: [u8], start: Size, mark: u8) -> Size {
 // The claims above are in terms of these definitions.
 
 pub spec fn Fence.is_from(self, table: FenceTable) -> Bool { @table == table }
+
+// A text that gets too many marks is ruled out wherever it has a run of as many as are allowed.
+spec fn Fence.rules_out(self, text: Str, at: Int, reason: Restriction) -> Bool {
+  forbids(@table.forbidden_texts, @table.forbidden_chars, text, at, reason)
+    or reason == :too_many_marks
+      and @table.max_marks is some(limit)
+      and @count_for(text) > limit
+      and has_run(text, @table.mark, at, limit)
+}
 
 // What the encoder writes for a text.
 pub spec fn Fence.encoding(self, text: Str) -> [u8] { @wrapped(@count_for(text), @body_for(text)) }
