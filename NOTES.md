@@ -1,10 +1,6 @@
 # Notes
 
 ## Open questions
-- **Should encoding refuse text that a format can't carry?** Today it can't fail, and the promises
-  are about this package's decoder. So `url_component` passes `..` into a path, and rustc drops the
-  CR of a CR LF from a `rust_raw` string. README.md lists these. No escape mends them, so the
-  alternative is a table that lists what's forbidden, and an `encode` that can fail.
 - **Should a fence read other people's Markdown?** Today it only has to read what it wrote, and it
   misreads some valid blocks, as README.md says. The alternative is a kind of fence that closes only
   on a line of its own.
@@ -28,7 +24,10 @@
    a delimiter or a fence.
 3. A table that could break rule 1 or 2 is refused before I can use it, and I'm told why.
 4. Malformed input never crashes my program. I'm told where its first fault is.
-5. For a given table, twice the text takes about twice the time, whatever the text is.
+5. For a given table, twice the text takes about twice the time, whatever the text is. That goes for
+   encoding, checked or not, and for decoding.
+6. The checked encoding gives exactly what `encode` gives, or tells me the first place in my text
+   that the table rules out. It fails for no other text.
 
 ## Other rules that a user would notice
 - The decoder rejects a character that the table escapes if it appears raw. It accepts a numeric
@@ -41,6 +40,8 @@
 - A character that can't be read is a `bad_escape` if some escape begins with it, and otherwise
   `unescaped`. If a whole number begins there, the reason is `not_a_character`.
 - A wrong opening is reported at the first character that differs.
+- What a table forbids applies to the text that's encoded, and not to the table's own delimiters,
+  spellings or padding, or to a Markdown block's language.
 - A row that's repeated exactly is accepted.
 - A fence's mark and padding are ASCII. Everything else in a table may be any text.
 - Content that a fence decodes is a slice of the input, and isn't copied.

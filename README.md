@@ -30,21 +30,31 @@ fn main() {
 
   block = Fence(presets.markdown_block("md"))
   Console.print(block.encode("```sh\nmake\n```"))  // This gets a fence of four backticks.
+
+  shell = Escaper(presets.shell)
+  _ = shell.encode_checked("a\u{0}b") catch why {
+    Console.print("{why}")  // at byte 1: the format can't carry U+0000
+  }
 }
 ````
 
-demo/main.stet is a longer tour. `presets` has the tables `json`, `csv`, `shell` and
-`url_component` for an Escaper, and `markdown_block(language)` and `rust_raw` for a Fence. A
+demo/main.stet is a longer tour. `presets` has the tables `json`, `csv`, `shell`, `url_component`
+and `url_segment` for an Escaper, and `markdown_block(language)` and `rust_raw` for a Fence. A
 language that holds a line break or a backtick is refused.
 
-Encoding can't fail, so check for these yourself if another program will read the output.
+**Use `encode_checked` when another program will read the output,** such as a shell, a compiler or
+a web server. Some formats can't carry every text, and `encode` writes those without a word. It's
+enough when only this package will decode the output, or when the table forbids nothing.
 
-| Preset | What that program won't get back |
-|-|-|
-| `url_component` | `.` or `..` as a segment of a path. `/users/../profile` leads to `/profile`. |
-| `shell` | U+0000, which a shell drops or rejects. |
-| `rust_raw` | A carriage return, or text that needs more than 255 marks. CR LF silently becomes LF. |
-| `markdown_block` | U+0000, or which kind of line ending the text had. |
+| Preset | What `encode_checked` fails for | What would happen otherwise |
+|-|-|-|
+| `url_segment` | `.` or `..` as the whole text | `/users/../profile` leads to `/profile`. |
+| `shell` | U+0000 | A shell drops or rejects it. |
+| `rust_raw` | CR, or a text that needs more than 255 marks | CR LF silently becomes LF, and Rust rejects the rest. |
+| `markdown_block` | U+0000 or CR | U+0000 is replaced, and the kind of line ending is lost. |
+
+The other presets forbid nothing. So use `url_segment` in a path, and `url_component` in a query,
+where `..` is a good value.
 
 `markdown_block` decodes the blocks that it wrote, and isn't a Markdown parser. In other people's
 Markdown, it reads past the end of a block that has no lines, and stops at a line that only begins
@@ -59,11 +69,28 @@ it. Both have these methods.
 |-|-|
 | `encode(text)` | Returns the quoted text. It can't fail. |
 | `encode_into(edit out, text)` | Appends the same to `out`. |
+| `encode_checked(text)` | Returns what `encode` does, or fails if the table rules the text out. |
 | `decode(input)` | Returns the content of an input that's exactly one quotation. |
 | `decode_at(input, start)` | Reads one quotation inside a longer input, and returns `(content, end)`. `start` has to be a character boundary. |
 
 Decoding fails with a `Fault { at, reason }`. `at` counts bytes from the start of the input, and for
 a bad escape it's where that character's escape begins.
+
+## What a format can't carry
+
+Either kind of table may rule some texts out, and by default it rules out none. `encode_checked`
+then fails with an `Unencodable { at, reason }`, where `at` counts bytes from the start of the text.
+Its `reason` is a `Restriction`, and either can be printed.
+
+| Field | What it rules out | `reason` | `at` |
+|-|-|-|-|
+| `forbidden_texts` | These whole texts | `:forbidden_text` | 0 |
+| `forbidden_chars` | A character in these ranges, even if it has an escape | `:forbidden_char(char)` | That character |
+| `max_marks`, for a fence | A text that `encode` would give more marks | `:too_many_marks` | The start of its first run of at least `max_marks` marks |
+
+The earliest place is reported, and a tie goes to the higher row. The other calls take no notice of
+these fields. A table is refused if a forbidden range runs backward, or if `max_marks` is 0 or is
+less than `min_marks`.
 
 ## An EscapeTable
 
@@ -116,6 +143,14 @@ A table is refused if the marks could touch the content, if the mark is in `open
 - The output has the table's own delimiters, spellings and form of number, and only the table's
   characters are escaped. A fence has just the marks and padding that are described above.
 
+**The checked encoding,** for every table that's accepted, and every text. It returns exactly what
+`encode` does, unless the table rules the text out. Then it always fails, with the first place and
+its reason (src/rules/restrictions.stet). And for the presets (proved.stet), what it returns:
+- is never `.` or `..` for `url_segment`
+- has no U+0000 for `shell`
+- has no CR, and doesn't open with more than 255 marks, for `rust_raw`
+- has no CR for `markdown_block`, and no U+0000 unless the language has one
+
 **Tables** (src/rules/tables.stet). A table is refused just if it has one of the flaws listed above,
 and the refusal names one that it has.
 
@@ -129,9 +164,9 @@ Otherwise the fault is on a character boundary, has the right reason, and is the
 - For a fence that opens, it's at the end of an input that has no closing fence.
 - Trailing text is reported where a whole quotation ends.
 
-**Any table and any text.** Checking a table and encoding come to an end and never panic, provided
-that there's stack for a numeric escape. That takes one call for each digit of a number, which is
-255 at most, however long the text is. No proof covers running out of memory.
+**Any table and any text.** Checking a table and encoding, checked or not, come to an end and never
+panic, provided that there's stack for a numeric escape. That takes one call for each digit of a
+number, which is 255 at most, however long the text is. No proof covers running out of memory.
 
 **Checked at run time:** `decode_at` panics if its `start` isn't a character boundary of the input.
 
@@ -140,9 +175,11 @@ that there's stack for a numeric escape. That takes one call for each digit of a
   program's may differ, as listed above. The tests compare JSON and URLs with Stet's libraries, and
   Markdown with a model of CommonMark. CSV, the shell and Rust only have examples.
 - the radix and the case of each kind of `digits`, which the claims share with the code
-- the wording of each refusal and fault
+- that the presets forbid no more than is listed above
+- the wording of each message
 - that both directions take linear time, on awkward texts and malformed inputs of about 8 MB
   (test/large.stet)
 
 The definitions in src/rules/ could be wrong themselves, so the tests also compare both decoders
-with separate models, on every small table and short input over a tiny alphabet.
+and both checked encodings with separate models, on small tables and every short input over a tiny
+alphabet.

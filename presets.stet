@@ -4,6 +4,9 @@ pub module
 
 import ./quoting { CharRange, Escape, EscapeTable, FenceTable, NumericEscape, Refusal }
 
+const nul = CharRange { first: '\u{0}', last: '\u{0}' }
+const carriage_return = CharRange { first: '\r', last: '\r' }
+
 // A JSON string (RFC 8259). A lone surrogate is a fault, since no Text can hold one.
 pub const json: EscapeTable = EscapeTable {
   open: `"`,
@@ -39,11 +42,11 @@ pub const shell: EscapeTable = EscapeTable {
   open: "'",
   close: "'",
   escapes: [Escape { char: '\'', spelling: `'\''` }],
+  forbidden_chars: [nul],
 }
 
-// A segment of a URL's path or a value in its query, with all but the unreserved characters of
-// RFC 3986 escaped. Keep `.` and `..` out of a path yourself, since they'd change which one it
-// names, and browsers treat `%2E%2E` the same way.
+// A value in a URL's query, with all but the unreserved characters of RFC 3986 escaped. For a
+// segment of its path, use `url_segment`.
 pub const url_component: EscapeTable = EscapeTable {
   numeric: NumericEscape {
     ranges: [
@@ -61,18 +64,26 @@ pub const url_component: EscapeTable = EscapeTable {
   },
 }
 
-// A segment of a URL's path.
-pub const url_segment: EscapeTable = url_component
+// A segment of a URL's path. `.` and `..` would change which path it is, and no escape mends that,
+// since browsers treat `%2E%2E` the same way.
+pub const url_segment: EscapeTable = EscapeTable { ..url_component, forbidden_texts: [".", ".."] }
 
 // A Markdown code block, to be put on lines of its own and not indented. The newline before the
-// closing fence is always added, so content that ends with one shows a blank last line.
+// closing fence is always added, so content that ends with one shows a blank last line. Markdown
+// replaces U+0000, and doesn't keep the kind of a line's ending.
 //
 // Use it to decode only the blocks that it wrote. It isn't a Markdown parser, and misreads others,
 // such as one with no lines, or one with a line that only begins like the closing fence.
 pub fn markdown_block(language: Str = "") -> FenceTable fails Refusal {
   // Markdown would show whatever follows the break as part of the content.
   if language.has('\n') or language.has('\r') { fail :line_break_in_language }
-  FenceTable { mark: '`', min_marks: 3, open_after: "{language}\n", close_before: "\n" }
+  FenceTable {
+    mark: '`',
+    min_marks: 3,
+    open_after: "{language}\n",
+    close_before: "\n",
+    forbidden_chars: [nul, carriage_return],
+  }
 }
 
 // A raw string in Rust. Rust's own compiler takes at most 255 marks. It silently turns CR LF into
@@ -83,4 +94,6 @@ pub const rust_raw: FenceTable = FenceTable {
   open_before: "r",
   open_after: `"`,
   close_before: `"`,
+  forbidden_chars: [carriage_return],
+  max_marks: 255,
 }

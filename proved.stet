@@ -2,6 +2,7 @@
 
 import ./presets
 import ./quoting { EscapeTable, Escaper, Fence }
+import ./src/escaper { byte_stays_out, plain_output_is_the_text }
 import ./src/rules/tables { runs_into_escape }
 
 // Any text comes back from any table that was accepted.
@@ -75,14 +76,20 @@ pub fn fence_ends_where_written(fence: Fence, before: Str, text: Str, after: Str
 pub fn url_segment_stays_in_place(text: Str) -> Text {
   claim if succeeds { result != "." and result != ".." }
 
-  Escaper(presets.url_segment).encode_checked(text)
+  segment = Escaper(presets.url_segment)
+  proof plain_output_is_the_text(segment, presets.url_segment, text, ".")
+  proof plain_output_is_the_text(segment, presets.url_segment, text, "..")
+  segment.encode_checked(text)
 }
 
 // A checked word has nothing for a shell to drop.
 pub fn shell_word_has_no_nul(text: Str) -> Text {
   claim if succeeds { not result.bytes.has(0) }
 
-  Escaper(presets.shell).encode_checked(text)
+  shell = Escaper(presets.shell)
+  word = shell.encode_checked(text)
+  proof byte_stays_out(shell, presets.shell, text, 0)
+  word
 }
 
 // A checked raw string has no CR for Rust to drop, and doesn't open with 256 marks.

@@ -4,7 +4,7 @@ part rules/escaper, proofs/escaper, proofs/faults
 
 import ./char_set { CharRange, CharSet, char_at, char_in }
 import ./fault { Fault, Reason, expect_end, is_wrong_opening, pass_opening }
-import ./forbidden { Restriction, Unencodable }
+import ./forbidden { Forbidden, Restriction, Unencodable }
 import ./numerals { Numerals }
 import ./numeric { Numeric, NumericEscape, bytes_of, number_begins }
 import ./proofs/bytes { parts_appear }
@@ -43,6 +43,7 @@ pub type Escaper {
   numeric: Numeric?,
   // The characters that escapes begin with, which only decide how a fault is described.
   leads: Set<Char>,
+  forbidden: Forbidden,
 }
   claim every char, spelling in @written { @spellings.meaning(spelling) == char }
   claim every char: Char {
@@ -105,7 +106,17 @@ pub fn Escaper.new(table: EscapeTable) -> Escaper fails Refusal {
     keep_apart(numerals, readable, table.close)
   }
 
-  Escaper { open: table.open, close: table.close, escaped, written, spellings, numeric, leads }
+  forbidden = Forbidden(table.forbidden_texts, table.forbidden_chars)
+  Escaper {
+    open: table.open,
+    close: table.close,
+    escaped,
+    written,
+    spellings,
+    numeric,
+    leads,
+    forbidden,
+  }
 }
 
 // Refuses anything that could be taken for a number, or that a number could be taken for.
@@ -207,6 +218,7 @@ pub fn Escaper.encode_checked(self, text: Str) -> Text fails Unencodable {
     }
   }
 
+  if @forbidden.first_in(text) is some(found) { fail found }
   @encode(text)
 }
 
@@ -396,12 +408,13 @@ fn Escaper.pass_closing(self, input: Str, at: Size) -> Size fails Fault {
 
 // The claims above are in terms of these definitions.
 
-// It has the table's delimiters, escaped characters, spellings and numbers, and no others. So
-// what's claimed of an Escaper holds of the table that it came from.
+// It has the table's delimiters, escaped characters, spellings, numbers and restrictions, and no
+// others. So what's claimed of an Escaper holds of the table that it came from.
 pub spec fn Escaper.is_from(self, table: EscapeTable) -> Bool {
   rows = table.escapes + table.aliases
   @open == table.open
     and @close == table.close
+    and @forbidden.is_from(table.forbidden_texts, table.forbidden_chars)
     and (every char: Char { @escaped.has(char) == is_escaped(table, char) })
     and (every row in table.escapes {
       @written.get(row.char) is some(spelling) and spelling == row.spelling

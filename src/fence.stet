@@ -4,7 +4,7 @@ part rules/fence, proofs/fence
 
 import ./char_set { CharRange }
 import ./fault { Fault, expect_end, follows, pass_opening }
-import ./forbidden { Restriction, Unencodable }
+import ./forbidden { Forbidden, Restriction, Unencodable }
 import ./proofs/bytes { parts_appear }
 import ./refusal { Refusal }
 import ./rules/restrictions { comes_first, forbids }
@@ -31,11 +31,13 @@ pub data FenceTable {
 }
 
 // The encoder and decoder for a family of fences that has been checked.
-pub type Fence { table: FenceTable }
+pub type Fence { table: FenceTable, forbidden: Forbidden }
   claim not @table.open_after.has(@table.mark) and not @table.close_before.has(@table.mark)
   claim @table.padding != @table.mark
   claim if @table.padding is none { @table.open_after.size > 0 and @table.close_before.size > 0 }
   claim if @table.min_marks == 0 { @table.close_before.size > 0 }
+  claim if @table.max_marks is some(limit) { limit >= max(@table.min_marks, 1) }
+  claim @forbidden.is_from(@table.forbidden_texts, @table.forbidden_chars)
 
 pub fn Fence.new(take table: FenceTable) -> Fence fails Refusal {
   claim never panics
@@ -56,7 +58,12 @@ pub fn Fence.new(take table: FenceTable) -> Fence fails Refusal {
   }
 
   if table.min_marks == 0 and table.close_before.is_empty() { fail :vanishing_fence }
-  Fence { table }
+  if table.max_marks is some(limit) and limit < max(table.min_marks, 1) {
+    fail :too_few_marks(limit)
+  }
+
+  forbidden = Forbidden(table.forbidden_texts, table.forbidden_chars)
+  Fence { table, forbidden }
 }
 
 // Returns the text, unchanged, inside a fence that it can't close.
@@ -85,7 +92,20 @@ pub fn Fence.encode_checked(self, text: Str) -> Text fails Unencodable {
     }
   }
 
+  forbidden = @forbidden.first_in(text)
+  if @find_too_many_marks(text) is some(at) and at < (forbidden?.at else text.size) {
+    fail Unencodable { at, reason: :too_many_marks }
+  }
+
+  if forbidden is some(found) { fail found }
   @encode(text)
+}
+
+// If the text would get more marks than are allowed, returns where its first run of that many is.
+fn Fence.find_too_many_marks(self, text: Str) -> Size? {
+  limit = try @table.max_marks
+  if @marks_needed(text, not @padding_for(text).is_empty()) <= limit { return none }
+  text.find_bytes(repeated(@table.mark, limit))
 }
 
 // Appends what `encode` returns to `out`.
@@ -94,16 +114,19 @@ pub fn Fence.encode_into(self, edit out: Text, text: Str) {
   claim terminates
   claim out == old out + @encoding(text)
 
-  padding = if @table.padding is some(pad) and needs_padding(text, @table.mark, pad) {
-    repeated(pad, 1)
-  } else {
-    ""
-  }
-
+  padding = @padding_for(text)
   count = @marks_needed(text, not padding.is_empty())
   out.add(@table.open_before + repeated(@table.mark, count) + @table.open_after + padding)
   out.add(text)
   out.add(padding + @closing(count))
+}
+
+fn Fence.padding_for(self, text: Str) -> Text {
+  if @table.padding is some(pad) and needs_padding(text, @table.mark, pad) {
+    repeated(pad, 1)
+  } else {
+    ""
+  }
 }
 
 // Empty content would join the two runs of marks, and content that already looks padded would lose

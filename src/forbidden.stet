@@ -1,6 +1,8 @@
 // What a table says that its format can't carry, and what a checked encoding reports about it.
 
-import ./refusal { char_name }
+import ./char_set { CharRange, CharSet, char_at, is_in_ranges }
+import ./refusal { Refusal, char_name }
+import ./rules/tables { is_flaw_of_ranges }
 
 // The first place in a text that the table rules out. `at` counts bytes from the start of the text.
 pub data Unencodable { at: Size, reason: Restriction }
@@ -26,4 +28,34 @@ Restriction is Shown {
 
 Unencodable is Shown {
   fn text(self) -> Text { "at byte {@at}: {@reason}" }
+}
+
+// The whole texts and the characters that a table forbids.
+pub type Forbidden { texts: List<Text>, chars: CharSet }
+
+pub fn Forbidden.new(texts: [Text], ranges: [CharRange]) -> Forbidden fails Refusal {
+  claim if succeeds { result.is_from(texts, ranges) }
+  claim if fails Refusal(refusal) { is_flaw_of_ranges(ranges, refusal) }
+  claim if succeeds {
+    every refusal: Refusal { not is_flaw_of_ranges(ranges, refusal) }
+  }
+
+  for range in ranges {
+    if range.first > range.last { fail :backward_range(range.first, range.last) }
+  }
+
+  Forbidden { texts, chars: CharSet([], ranges) }
+}
+
+// Returns the first place in the text that's forbidden, if there is one.
+pub fn Forbidden.first_in(self, text: Str) -> Unencodable? {
+  if @texts.any(whole => whole == text) { return Unencodable { at: 0, reason: :forbidden_text } }
+  at = @chars.find_or_end(text, 0)
+  Unencodable { at, reason: :forbidden_char(try char_at(text, at)) }
+}
+
+// The claims above are in terms of this definition.
+
+pub spec fn Forbidden.is_from(self, texts: [Text], ranges: [CharRange]) -> Bool {
+  @texts == texts and every char: Char { @chars.has(char) == is_in_ranges(char, ranges) }
 }

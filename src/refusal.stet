@@ -29,6 +29,8 @@ pub type Refusal =
   | mark_in_separator(Char)
   // A fence may have no marks, and has no `close_before` to end the content then.
   | vanishing_fence
+  // A fence's `max_marks` is this, which is 0 or is less than its `min_marks`.
+  | too_few_marks(Size)
   // A Markdown block's language holds a line break, so the rest of it would be taken for content.
   | line_break_in_language
 
@@ -56,6 +58,8 @@ Refusal is Shown {
       :mark_in_separator(mark) =>
         "the mark {char_name(mark)} can't be in open_after, close_before or padding"
       :vanishing_fence => "the fence needs close_before, or at least one mark"
+      :too_few_marks(limit) =>
+        "max_marks is {limit}, and has to be at least 1 and at least min_marks"
       :line_break_in_language => "a code block's language has to be on one line"
     }
   }

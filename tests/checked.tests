@@ -1,6 +1,6 @@
 // The checked encoding tells of text that a format would lose.
 
-import quoting { Escaper, Fence, Unencodable }
+import quoting { CharRange, EscapeTable, Escaper, Fence, FenceTable, Unencodable }
 import quoting/presets
 
 fn hashes(count: Size) -> Text { "#".repeat(count) }
@@ -62,4 +62,27 @@ test "a Markdown block can't carry a CR or U+0000" {
     at: 4,
     reason: :forbidden_char(named),
   } and named == char
+}
+
+test "the other presets forbid nothing" (text: Text) {
+  escaper = Escaper(each(presets.json, presets.csv, presets.url_component))
+  sample = each(text, ".", "\u{0}\r")
+  expect escaper.encode_checked(sample) == escaper.encode(sample)
+}
+
+test "a limit on marks can be as low as min_marks" {
+  block = Fence(FenceTable { ..presets.markdown_block(), max_marks: 3 })
+  expect block.encode_checked("a``") == "```\na``\n```"
+  expect block.encode_checked("a```") fails Unencodable { at: 1, reason: :too_many_marks }
+}
+
+test "a limit on marks is refused if it's 0, or less than min_marks" {
+  expect Fence(FenceTable { ..presets.markdown_block(), max_marks: 2 }) fails :too_few_marks(2)
+  expect Fence(FenceTable { ..presets.rust_raw, max_marks: 0 }) fails :too_few_marks(0)
+}
+
+test "a forbidden range that runs backward is refused, since it would forbid nothing" {
+  forbidden_chars: List<CharRange> = [CharRange { first: 'z', last: 'a' }]
+  expect Escaper(EscapeTable { forbidden_chars }) fails :backward_range('z', 'a')
+  expect Fence(FenceTable { ..presets.rust_raw, forbidden_chars }) fails :backward_range('z', 'a')
 }

@@ -20,6 +20,7 @@ test refusal_message {
   :no_separator                    => "the fence needs padding, or both open_after and close_before"
   :mark_in_separator('#')          => "the mark `#` can't be in open_after, close_before or padding"
   :vanishing_fence                 => "the fence needs close_before, or at least one mark"
+  :too_few_marks(2)                => "max_marks is 2, and has to be at least 1 and at least min_marks"
   :line_break_in_language          => "a code block's language has to be on one line"
 }
 

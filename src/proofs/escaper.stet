@@ -128,3 +128,43 @@ proof fn plain_run_is_read(
     plain_run_is_read(escaper, input, at + size, stop, end, original, done + bytes)
   }
 }
+
+// Without a numeric escape, each byte of the output is from the text or the table.
+pub proof fn byte_stays_out(escaper: Escaper, table: EscapeTable, text: Str, byte: u8) {
+  require escaper.is_from(table), table.numeric is none
+  require not (table.open.bytes + text.bytes + table.close.bytes).has(byte)
+  require every row in table.escapes { not row.spelling.bytes.has(byte) }
+
+  claim not escaper.encoding(text).has(byte)
+
+  byte_stays_out_of_body(escaper, text, 0, byte)
+}
+
+proof fn byte_stays_out_of_body(escaper: Escaper, text: [u8], at: Int, byte: u8) {
+  require not text.has(byte), every char: Char { not escaper.escape_of(char).has(byte) }
+  decreases max(text.size - at, 0)
+
+  claim not escaper.body_from(text, at).has(byte)
+
+  if char_in(text, at) is some(char) {
+    byte_stays_out_of_body(escaper, text, at + char.utf8_size(), byte)
+  }
+}
+
+// Without delimiters, an output that holds no escaped character is the text itself.
+pub proof fn plain_output_is_the_text(escaper: Escaper, table: EscapeTable, text: Str, plain: Str) {
+  require escaper.is_from(table), table.open == "", table.close == ""
+  require text.size <= 1 << 48, plain.size <= 1 << 48
+  require every at in 0..plain.size {
+    not (char_in(plain, at) is some(char) and is_escaped(table, char))
+  }
+
+  claim if escaper.encoding(text) == plain.bytes { text == plain }
+
+  if escaper.encoding(text) != plain.bytes { return }
+  stop = escaper.escaped.find_or_end(text, 0)
+  plain_run_is_copied(escaper, text, 0, stop)
+
+  // The first escape would begin with an escaped character.
+  if char_in(text, stop) is some(char) { escape_is_read_as_written(escaper, plain, stop, char) }
+}

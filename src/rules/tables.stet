@@ -1,7 +1,7 @@
 // What each refusal says of a table, in terms of the plain data. A table is proved to be refused
 // just if it has one of these flaws, and for one that it has.
 
-import ../char_set { char_in }
+import ../char_set { CharRange, char_in }
 import ../escaper { EscapeTable }
 import ../fence { FenceTable }
 import ../numerals { digits_needed }
@@ -26,6 +26,7 @@ pub spec fn is_flaw_of_escaper(table: EscapeTable, refusal: Refusal) -> Bool {
       and table.numeric is some(form)
       and (form.prefix.bytes.starts_with(spelling) or begins_as_number(spelling, form))
     else => is_flaw_of_spellings(rows, refusal)
+      or is_flaw_of_ranges(table.forbidden_chars, refusal)
       or table.numeric is some(form) and is_flaw_of_number(form, refusal)
   }
 }
@@ -54,10 +55,14 @@ pub spec fn is_flaw_of_number(form: NumericEscape, refusal: Refusal) -> Bool {
     :too_few_digits(number) => form.width is some(width)
       and digits_needed(number, form.digits) > width
       and (width == 0 and number == 0 or has_number(form, number))
-    :backward_range(first, last) => first > last
-      and any range in form.ranges { range.first == first and range.last == last }
-    else => false
+    else => is_flaw_of_ranges(form.ranges, refusal)
   }
+}
+
+pub spec fn is_flaw_of_ranges(ranges: [CharRange], refusal: Refusal) -> Bool {
+  refusal is :backward_range(first, last)
+    and first > last
+    and any range in ranges { range.first == first and range.last == last }
 }
 
 // Some character in the form's ranges begins with this number.
@@ -77,7 +82,8 @@ pub spec fn is_flaw_of_fence(table: FenceTable, refusal: Refusal) -> Bool {
     :no_separator =>
       table.padding is none and min(table.open_after.size, table.close_before.size) == 0
     :vanishing_fence => table.min_marks + table.close_before.size == 0
-    else => false
+    :too_few_marks(limit) => table.max_marks == limit and (limit == 0 or limit < table.min_marks)
+    else => is_flaw_of_ranges(table.forbidden_chars, refusal)
   }
 }
 
