@@ -177,8 +177,8 @@ number, which is 255 at most, however long the text is. No proof covers running 
 - the radix and the case of each kind of `digits`, which the claims share with the code
 - that the presets forbid no more than is listed above
 - the wording of each message
-- that both directions take linear time, on awkward texts and malformed inputs of about 8 MB
-  (test/large.stet)
+- that encoding, checked or not, and decoding take linear time, on awkward texts and malformed
+  inputs of about 8 MB (test/large.stet)
 
 The definitions in src/rules/ could be wrong themselves, so the tests also compare both decoders
 and both checked encodings with separate models, on small tables and every short input over a tiny

@@ -2,7 +2,10 @@
 // second, and would take hours if the work grew with the square of its size, so the limit needn't
 // be a close one.
 
-import quoting { CharRange, EscapeTable, Escaper, Fault, Fence, FenceTable, NumericEscape, Reason }
+import quoting {
+  CharRange, EscapeTable, Escaper, Fault, Fence, FenceTable, NumericEscape, Reason, Restriction,
+  Unencodable,
+}
 import quoting/presets
 
 const size = 8_000_000
@@ -208,7 +211,82 @@ fn malformed_fences_pass() -> Bool {
   results.all(passed => passed)
 }
 
+// The text has to be ruled out between `before` and `after`.
+fn rules_out(
+  name: Str,
+  encode: fn(Str) -> Text fails Unencodable,
+  before: Str,
+  after: Str,
+  reason: Restriction,
+) -> Bool {
+  text = before + after
+  timed(name, () => {
+    _ = encode(text) catch why { return why == Unencodable { at: before.size, reason } }
+    false
+  })
+}
+
+fn checked_texts_pass() -> Bool {
+  segment = Escaper(presets.url_segment)
+  raw = Fence(presets.rust_raw)
+  no_emoji = Escaper(EscapeTable {
+    ..presets.json,
+    forbidden_chars: [CharRange { first: '😀', last: '🙏' }],
+  })
+
+  roomy = Fence(FenceTable { ..presets.rust_raw, max_marks: size / 4 })
+  dots = repeated(".")
+
+  // Each run falls just short of the limit.
+  near_misses = repeated(`"` + "#".repeat(254))
+  long_misses = repeated(`"` + "#".repeat(size / 4 - 1))
+  results = [
+    timed("checked segment, all dots", () => (segment.encode_checked(dots) == dots) catch _ {
+      false
+    }),
+    timed(
+      "checked raw string, near misses",
+      () => (raw.encode_checked(near_misses) == raw.encode(near_misses)) catch _ { false },
+    ),
+    rules_out(
+      "checked JSON, a late emoji",
+      text => no_emoji.encode_checked(text),
+      repeated("é\n"),
+      "😀",
+      :forbidden_char('😀'),
+    ),
+    rules_out(
+      "checked raw string, a late CR",
+      text => raw.encode_checked(text),
+      near_misses,
+      "\r",
+      :forbidden_char('\r'),
+    ),
+    rules_out(
+      "checked raw string, a late run",
+      text => raw.encode_checked(text),
+      near_misses + `"`,
+      repeated("#"),
+      :too_many_marks,
+    ),
+    rules_out(
+      "checked fence, a high limit",
+      text => roomy.encode_checked(text),
+      long_misses + `"`,
+      repeated("#"),
+      :too_many_marks,
+    ),
+  ]
+
+  results.all(passed => passed)
+}
+
 fn main() -> u8 {
-  results = [awkward_texts_pass(), malformed_escapes_pass(), malformed_fences_pass()]
+  results = [
+    awkward_texts_pass(),
+    checked_texts_pass(),
+    malformed_escapes_pass(),
+    malformed_fences_pass(),
+  ]
   if results.all(passed => passed) { 0 } else { 1 }
 }
