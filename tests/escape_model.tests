@@ -1,6 +1,6 @@
 // A slow decoder that works straight from a table, and shares no code with the package.
 
-import quoting { EscapeTable, Escaper, Fault, NumericEscape, Reason, Unit }
+import quoting { Escape, EscapeTable, Escaper, Fault, NumericEscape, Reason, Unit }
 import ./helpers { Decoded }
 
 pub fn real_decode(escaper: Escaper, input: Str) -> Decoded {
@@ -35,6 +35,14 @@ pub fn model_decode(table: EscapeTable, input: Str) -> Decoded {
   :fault(Fault { at, reason: reason_for(table, rest) })
 }
 
+// Whether the row's spelling could be taken for a number that isn't just its own character's.
+pub fn clashes_with_number(table: EscapeTable, row: Escape) -> Bool {
+  form = table.numeric else return false
+  whole = Piece { char: row.char, size: row.spelling.size }
+  if numeric_pieces(form, row.spelling).has(whole) { return false }
+  form.prefix.starts_with(row.spelling) or has_first_digit(table, row.spelling)
+}
+
 // A character, and how many bytes of the input stand for it.
 data Piece { char: Char, size: Int }
 
@@ -47,7 +55,12 @@ fn first_pieces(table: EscapeTable, rest: Str) -> List<Piece> {
 
   if not is_escaped(table, char) { pieces.push(Piece { char, size: char.utf8_size() }) }
   form = table.numeric else return pieces
-  var numbers = List<Int>(), size = 0
+  pieces + numeric_pieces(form, rest)
+}
+
+// Every way to read it by number.
+fn numeric_pieces(form: NumericEscape, rest: Str) -> List<Piece> {
+  var pieces = List<Piece>(), numbers = List<Int>(), size = 0
   while first_number(form, rest[size..]) is some((number, number_size)) {
     numbers.push(number)
     size += number_size

@@ -5,7 +5,7 @@ import ../char_set { CharRange, char_in }
 import ../escaper { EscapeTable }
 import ../fence { FenceTable }
 import ../numerals { digits_needed }
-import ../numeric { NumericEscape, first_number }
+import ../numeric { Numeric, NumericEscape, first_number }
 import ../refusal { Refusal }
 import ../spellings { Escape }
 
@@ -22,9 +22,9 @@ pub spec fn is_flaw_of_escaper(table: EscapeTable, refusal: Refusal) -> Bool {
       or table.numeric is some(form)
         and form.prefix == escape
         and begins_as_number(table.close, form)
-    :ambiguous_with_number(spelling) => has_spelling(rows, spelling)
-      and table.numeric is some(form)
+    :ambiguous_with_number(spelling) => table.numeric is some(form)
       and (form.prefix.bytes.starts_with(spelling) or begins_as_number(spelling, form))
+      and any row in rows { row.spelling == spelling and not is_own_number(row, form) }
     else => is_flaw_of_spellings(rows, refusal)
       or is_flaw_of_ranges(table.forbidden_chars, refusal)
       or table.numeric is some(form) and is_flaw_of_number(form, refusal)
@@ -117,4 +117,11 @@ pub spec fn begins_as_number(bytes: [u8], form: NumericEscape) -> Bool {
   bytes.starts_with(form.prefix)
     and bytes.get(form.prefix.size) is some(byte)
     and digit_of(byte) < form.digits.radix
+}
+
+// The whole of the row's spelling is its character's numbers, however their digits are written.
+pub spec fn is_own_number(row: Escape, form: NumericEscape) -> Bool {
+  any numeric: Numeric {
+    numeric.has_form(form) and numeric.spells(row.spelling, 0, row.spelling.size, row.char)
+  }
 }
