@@ -7,10 +7,8 @@
 - **May a table be refused that would have worked?** The spec only says that harmful tables are
   refused. The checks here are simple enough to explain, so they refuse a few harmless ones too.
   The *first* character of the closing delimiter and of every escape has to be escaped, even where
-  escaping a later one would do, as with the `>` of `]]>`. And no spelling may begin as a numeric
-  escape does, even if the two agree, as with `&#39;` beside `&#…;`, where putting `'` in the
-  ranges gives the same output. And a width has to hold all of its ranges, even a character that has
-  a spelling.
+  escaping a later one would do, as with the `>` of `]]>`. And a width has to hold all of its
+  ranges, even a character that has a spelling.
 - **Does "the rest" mean every character without a spelling?** It's taken to mean the rest of those
   that need escaping, so a numeric escape lists the ranges that it's for.
 - **Where is the fault, if a damaged escape begins with the closing delimiter?** Say that `'` both

@@ -113,6 +113,10 @@ A table is refused if:
 - the closing delimiter begins with an escape
 - a number has no prefix, no clear end or too few digits for its ranges, or a range runs backward
 
+A spelling or an alias may look like a number if the numeric escape reads the whole of it as that
+same character, as with `&#39;` for `'` beside `&#…;`. A spelling is written just as you gave it.
+Any other that begins with a number's prefix and a digit is refused.
+
 An escape may begin with the closing delimiter, as `""` does in CSV. Then put something between one
 quotation and the next, such as a comma, since `"a""b"` is a single field.
 

@@ -6,7 +6,7 @@ import ./char_set { CharRange, CharSet, char_at, char_in }
 import ./fault { Fault, Reason, expect_end, is_wrong_opening, pass_opening }
 import ./forbidden { Forbidden, Restriction, Unencodable }
 import ./numerals { Numerals }
-import ./numeric { Numeric, NumericEscape, bytes_of, number_begins }
+import ./numeric { Numeric, NumericEscape, bytes_of, number_begins, spelled_in_place }
 import ./proofs/bytes { parts_appear }
 import ./refusal { Refusal }
 import ./rules/restrictions { comes_first, forbids }
@@ -62,7 +62,9 @@ pub type Escaper {
     @escaped.is_at(form.numerals.prefix, 0)
       and not form.numerals.begins_at(@close, 0)
       and every bytes: List<u8> {
-        if @spellings.meaning(bytes) is not none { stands_apart(bytes, form.numerals) }
+        if @spellings.meaning(bytes) is some(char) {
+          stands_apart(bytes, form.numerals) or form.spells(bytes, 0, bytes.size, char)
+        }
       }
   }
 
@@ -101,9 +103,9 @@ pub fn Escaper.new(table: EscapeTable) -> Escaper fails Refusal {
   prove every escape in readable { not table.close.starts_with(escape.spelling) }
 
   numeric = table.numeric.map(form => Numeric(form))
-  if numeric?.numerals is some(numerals) {
-    leads.add(escaped_lead(numerals.prefix, escaped))
-    keep_apart(numerals, readable, table.close)
+  if numeric is some(form) {
+    leads.add(escaped_lead(form.numerals.prefix, escaped))
+    keep_apart(form, readable, table.close)
   }
 
   forbidden = Forbidden(table.forbidden_texts, table.forbidden_chars)
@@ -119,26 +121,39 @@ pub fn Escaper.new(table: EscapeTable) -> Escaper fails Refusal {
   }
 }
 
-// Refuses anything that could be taken for a number, or that a number could be taken for.
-fn keep_apart(numerals: Numerals, escapes: [Escape], close: Str) fails Refusal {
+// Refuses anything that could be taken for a number, or that a number could be taken for, unless
+// it's a spelling that means the same either way.
+fn keep_apart(numeric: Numeric, escapes: [Escape], close: Str) fails Refusal {
   claim if fails Refusal(refusal) {
     match refusal {
-      :hidden_delimiter(prefix) => prefix == numerals.prefix and numerals.begins_at(close, 0)
-      :ambiguous_with_number(spelling) =>
-        has_spelling(escapes, spelling) and not stands_apart(spelling, numerals)
+      :hidden_delimiter(prefix) =>
+        prefix == numeric.numerals.prefix and numeric.numerals.begins_at(close, 0)
+      :ambiguous_with_number(spelling) => any escape in escapes {
+        escape.spelling == spelling and not has_one_reading(escape, numeric)
+      }
       else => false
     }
   }
 
-  claim if succeeds { not numerals.begins_at(close, 0) }
+  claim if succeeds { not numeric.numerals.begins_at(close, 0) }
   claim if succeeds {
-    every escape in escapes { stands_apart(escape.spelling, numerals) }
+    every escape in escapes { has_one_reading(escape, numeric) }
   }
 
-  if numerals.begins_at(close, 0) { fail :hidden_delimiter(numerals.prefix) }
+  if numeric.numerals.begins_at(close, 0) { fail :hidden_delimiter(numeric.numerals.prefix) }
   for escape in escapes {
-    if not stands_apart(escape.spelling, numerals) { fail :ambiguous_with_number(escape.spelling) }
+    if not has_one_reading(escape, numeric) { fail :ambiguous_with_number(escape.spelling) }
   }
+}
+
+fn has_one_reading(escape: Escape, numeric: Numeric) -> Bool {
+  claim result
+    == (stands_apart(escape.spelling, numeric.numerals)
+      or numeric.spells(escape.spelling, 0, escape.spelling.size, escape.char))
+
+  if stands_apart(escape.spelling, numeric.numerals) { return true }
+  (char, end) = numeric.read(escape.spelling, 0) catch _ { return false }
+  char == escape.char and end == escape.spelling.size
 }
 
 fn stands_apart(spelling: [u8], numerals: Numerals) -> Bool {
@@ -381,6 +396,16 @@ fn Escaper.read_escape(self, input: Str, at: Size) -> (Char, Size)? fails Fault 
   }
 
   if @numeric is some(numeric) and numeric.numerals.begins_at(input, at) {
+    prove every char: Char {
+      every end: Size {
+        if at < end <= input.size and @spellings.meaning(input.bytes[at..end]) == char {
+          numeric.spells(input, at, end, char)
+        }
+      }
+    } by {
+      spelling_agrees_with_number(self, input, at, end, char)
+    }
+
     return numeric.read(input, at)
   }
 

@@ -5,7 +5,8 @@ pub type Refusal =
   | empty_spelling(Char)
   // The first spelling is the second, or is how the second begins.
   | ambiguous_spellings(Text, Text)
-  // This spelling begins as a numeric escape does, or is how every numeric escape begins.
+  // This spelling begins as a numeric escape does, and isn't just its own character's number. Or
+  // it's how every numeric escape begins.
   | ambiguous_with_number(Text)
   // This character has two spellings, and the encoder would have to guess which to write.
   | spelled_twice(Char)

@@ -46,12 +46,11 @@ spec fn Escaper.has_number_at(self, input: Str, at: Size) -> Bool {
   at <= input.size and @numeric is some(form) and form.numerals.begins_at(input, at)
 }
 
-// The decoder takes the branch that matches how the character was written.
+// The decoder finds the spelling or the number that the character was written with.
 spec fn Escaper.is_read_as_written(self, input: Str, at: Size, char: Char) -> Bool {
   @escaped.is_at(input, at)
     and if @written.get(char) is some(spelling) {
-      not @has_number_at(input, at)
-        and at + spelling.size <= input.size
+      at + spelling.size <= input.size
         and @spellings.meaning(input.bytes[at..at + spelling.size]) == char
     } else {
       @has_number_at(input, at) and @numeric is some(form) and form.is_written_at(input, at, char)
@@ -68,6 +67,24 @@ proof fn escape_is_read_as_written(escaper: Escaper, input: Str, at: Size, char:
     prove escaper.spellings.meaning(spelling) == char
   } else if escaper.numeric is some(form) {
     number_begins(form, input, at, char)
+  }
+}
+
+// The decoder looks for a number first, and loses no spelling by that.
+proof fn spelling_agrees_with_number(
+  escaper: Escaper,
+  input: Str,
+  at: Size,
+  end: Size,
+  char: Char,
+) {
+  require at < end <= input.size, escaper.spellings.meaning(input.bytes[at..end]) == char
+  require escaper.has_number_at(input, at)
+
+  claim escaper.numeric is some(form) and form.spells(input, at, end, char)
+
+  if escaper.numeric is some(form) {
+    spelled_in_place(form, input, input.bytes[at..end], at, char)
   }
 }
 
