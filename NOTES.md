@@ -1,20 +1,7 @@
 # Notes
 
 ## Open questions
-- **Should a fence read other people's Markdown?** Today it only has to read what it wrote, and it
-  misreads some valid blocks, as README.md says. The alternative is a kind of fence that closes only
-  on a line of its own.
-- **May a table be refused that would have worked?** The spec only says that harmful tables are
-  refused. The checks here are simple enough to explain, so they refuse a few harmless ones too.
-  The *first* character of the closing delimiter and of every escape has to be escaped, even where
-  escaping a later one would do, as with the `>` of `]]>`. And a width has to hold all of its
-  ranges, even a character that has a spelling.
-- **Does "the rest" mean every character without a spelling?** It's taken to mean the rest of those
-  that need escaping, so a numeric escape lists the ranges that it's for.
-- **Where is the fault, if a damaged escape begins with the closing delimiter?** Say that `'` both
-  closes a quotation and is the prefix of three-digit numbers. Then `'a'7` is a bad escape at byte
-  2, even for `decode_at`. It could be read as `'a'` and trailing text, as a spelling that's cut
-  short is, but then `decode_at` would return part of a damaged quotation with no fault.
+None.
 
 ## Rules that must always hold
 1. What I encode decodes to exactly what I started with, whatever it holds.
@@ -34,7 +21,11 @@
 - A quotation or a fence that's never closed is reported at the end of the input. An escape that's
   cut short is reported where it begins, and so is part of an Escaper's closing delimiter.
 - Where an escape begins with the whole closing delimiter, a spelling that's cut short is read as
-  that delimiter, and the rest is trailing text. A number that has a digit already is a bad escape.
+  that delimiter, and the rest is trailing text. A number that has a digit already is a bad escape,
+  even for `decode_at`, as in `'a'7` where `'` is also the prefix of three-digit numbers.
+- A few harmless tables are refused. The *first* character of the closing delimiter and of every
+  escape has to be escaped, even where escaping a later one would do, as with the `>` of `]]>`. And
+  a width has to hold all of its ranges, even a character that has a spelling.
 - A character that can't be read is a `bad_escape` if some escape begins with it, and otherwise
   `unescaped`. If a whole number begins there, the reason is `not_a_character`.
 - A wrong opening is reported at the first character that differs.
