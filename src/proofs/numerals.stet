@@ -53,22 +53,3 @@ pub proof fn spelling_begins(numerals: Numerals, input: [u8], at: Size, number: 
 
   spelling_is_laid_out(numerals, input, at, number)
 }
-
-// What's around a number doesn't change it.
-pub proof fn number_in_place(
-  numerals: Numerals,
-  input: [u8],
-  part: [u8],
-  at: Int,
-  start: Int,
-  end: Int,
-  number: Int,
-) {
-  require appears_at(input, part, at), numerals.spells(part, start, end, number)
-
-  claim numerals.spells(input, at + start, at + end, number)
-
-  first = start + numerals.prefix.size
-  stop = end - numerals.suffix.size
-  prove input[at + first..at + stop] == part[first..stop]
-}

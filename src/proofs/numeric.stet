@@ -101,14 +101,9 @@ pub proof fn spelled_in_place(numeric: Numeric, input: [u8], part: [u8], at: Int
         numeric.numerals.spells(input, at, at + next, high_of(point))
           and numeric.numerals.spells(input, at + next, at + part.size, low_of(point))
       }
-    } by {
-      number_in_place(numeric.numerals, input, part, at, 0, next, high_of(point))
-      number_in_place(numeric.numerals, input, part, at, next, part.size, low_of(point))
     }
   } else if numeric.unit == :utf8 and point >= 0x80 {
     bytes_in_place(numeric, input, part, at, 0, bytes_of(char))
-  } else {
-    number_in_place(numeric.numerals, input, part, at, 0, part.size, point)
   }
 }
 
@@ -136,7 +131,6 @@ proof fn bytes_in_place(
         and numeric.spells_bytes(input, at + next, at + part.size, bytes[1..])
     }
   } by {
-    number_in_place(numeric.numerals, input, part, at, start, next, bytes[0])
     bytes_in_place(numeric, input, part, at, next, bytes[1..])
   }
 }
