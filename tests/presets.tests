@@ -1,5 +1,5 @@
 import json
-import quoting { Escaper, Fault, Fence }
+import quoting { Escaper, Fault, Fence, Unencodable }
 import quoting/presets
 import ./helpers { joinings }
 
@@ -110,4 +110,42 @@ test "a raw string in Rust has marks only if it holds a quote" {
   expect fence.encode(`a\#`) == `r"a\#"`
   expect fence.encode(`"a"`) == `r#""a""#`
   expect fence.encode(`"#`) == `r##""#"##`
+}
+
+// The edge characters that a checked encoding fails for. It has to give the rest as `encode` does.
+fn ruled_out(encode: fn(Str) -> Text, encode_checked: fn(Str) -> Text fails Unencodable) -> Text {
+  var found = ""
+  for char in edge_chars() {
+    checked = encode_checked("{char}") catch _ {
+      found.push_char(char)
+      continue
+    }
+
+    expect checked == encode("{char}")
+  }
+
+  found
+}
+
+test "each table of escapes rules out just the characters that its format can't carry" {
+  (table, expected) = each(
+    (presets.json, ""),
+    (presets.csv, ""),
+    (presets.url_component, ""),
+    (presets.url_segment, "."),
+    (presets.shell, "\u{0}"),
+  )
+  escaper = Escaper(table)
+  expect ruled_out(text => escaper.encode(text), text => escaper.encode_checked(text)) == expected
+}
+
+test "each fence rules out just the characters that its format can't carry" {
+  (table, expected) = each((presets.rust_raw, "\r"), (presets.markdown_block(), "\u{0}\r"))
+  fence = Fence(table)
+  expect ruled_out(text => fence.encode(text), text => fence.encode_checked(text)) == expected
+}
+
+test "a URL segment is written as a component is" (text: Text) {
+  sample = each(text, Text.from_chars(edge_chars()))
+  expect Escaper(presets.url_segment).encode(sample) == sample.percent_encode()
 }
