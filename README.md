@@ -43,8 +43,8 @@ and `url_segment` for an Escaper, and `markdown_block(language)` and `rust_raw` 
 language that holds a line break or a backtick is refused.
 
 **Use `encode_checked` when another program will read the output,** such as a shell, a compiler or
-a web server. Some formats can't carry every text, and `encode` writes those without a word. It's
-enough when only this package will decode the output, or when the table forbids nothing.
+a web server. Some formats can't carry every text, and `encode` writes those without a word. Plain
+`encode` is enough when only this package will decode the output, or when the table forbids nothing.
 
 | Preset | What `encode_checked` fails for | What would happen otherwise |
 |-|-|-|
