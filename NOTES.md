@@ -13,6 +13,12 @@ None.
    encoding, checked or not, and for decoding.
 6. The checked encoding gives exactly what `encode` gives, or tells me the first place in my text
    that the table rules out. It fails for no other text.
+7. The rows that I write read back as the same rows and fields, whatever they hold. No field adds,
+   splits or swallows a field or a row. A table for rows that could break this is refused.
+8. Writing rows fails at the first row with no fields, or field that the checked encoding rules
+   out, bare or not. A failed append leaves my text as it was.
+9. Malformed rows never crash my program. I'm told their first fault, with its row and field.
+10. For a given table, writing and reading rows take linear time, also row by row.
 
 ## Other rules that a user would notice
 - The decoder rejects a character that the table escapes if it appears raw. It accepts a numeric
@@ -31,6 +37,14 @@ None.
 - A wrong opening is reported at the first character that differs.
 - What a table forbids applies to the text that's encoded, and not to the table's own delimiters,
   spellings or padding, or to a Markdown block's language.
-- A row that's repeated exactly is accepted.
+- An escape that's repeated exactly is accepted.
 - A fence's mark and padding are ASCII. Everything else in a table may be any text.
 - Content that a fence decodes is a slice of the input, and isn't copied.
+- Appending a row takes no notice of what my text ends with, so it doesn't add a missing ending.
+- A call that appends or reads one row reports it as row 0, wherever it is.
+- Part of an ending, such as a lone CR in CSV, is a fault where it begins, even at the input's end.
+  It's `trailing_text` after a quotation, `unquoted` in a bare field, and `unescaped` where there
+  are no delimiters.
+- An ending that's repeated exactly is accepted.
+- A table for rows that has no delimiters writes the same with either kind of quoting.
+- Reading rows takes no notice of what the escape table forbids, just as decoding doesn't.
