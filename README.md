@@ -48,7 +48,7 @@ a web server. Some formats can't carry every text, and `encode` writes those wit
 
 | Preset | What `encode_checked` fails for | What would happen otherwise |
 |-|-|-|
-| `url_segment` | `.` or `..` as the whole text | `/users/../profile` leads to `/profile`. |
+| `url_segment` | The empty text, or `.` or `..` as the whole text | `/users/../profile` leads to `/profile`, and `/users//profile` is often taken for another path. |
 | `shell` | U+0000 | A shell drops or rejects it. |
 | `rust_raw` | CR, or a text that needs more than 255 marks | CR LF silently becomes LF, and Rust rejects the rest. |
 | `markdown_block` | U+0000 or CR | U+0000 is replaced, and the kind of line ending is lost. |
@@ -150,7 +150,7 @@ A table is refused if the marks could touch the content, if the mark is in `open
 **The checked encoding,** for every table that's accepted, and every text. It returns exactly what
 `encode` does, unless the table rules the text out. Then it always fails, with the first place and
 its reason (src/rules/restrictions.stet). And for the presets (proved.stet), what it returns:
-- is never `.` or `..` for `url_segment`
+- is never empty, `.` or `..` for `url_segment`
 - has no U+0000 for `shell`
 - has no CR, and doesn't open with more than 255 marks, for `rust_raw`
 - has no CR for `markdown_block`, and no U+0000 unless the language has one

@@ -65,8 +65,12 @@ pub const url_component: EscapeTable = EscapeTable {
 }
 
 // A segment of a URL's path. `.` and `..` would change which path it is, and no escape mends that,
-// since browsers treat `%2E%2E` the same way.
-pub const url_segment: EscapeTable = EscapeTable { ..url_component, forbidden_texts: [".", ".."] }
+// since browsers treat `%2E%2E` the same way. With an empty one, `/users//profile` is often taken
+// for another path too.
+pub const url_segment: EscapeTable = EscapeTable {
+  ..url_component,
+  forbidden_texts: ["", ".", ".."],
+}
 
 // A Markdown code block, to be put on lines of its own and not indented. The newline before the
 // closing fence is always added, so content that ends with one shows a blank last line. Markdown

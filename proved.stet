@@ -74,9 +74,10 @@ pub fn fence_ends_where_written(fence: Fence, before: Str, text: Str, after: Str
 
 // A checked segment never leads to another path.
 pub fn url_segment_stays_in_place(text: Str) -> Text {
-  claim if succeeds { result != "." and result != ".." }
+  claim if succeeds { result != "" and result != "." and result != ".." }
 
   segment = Escaper(presets.url_segment)
+  proof plain_output_is_the_text(segment, presets.url_segment, text, "")
   proof plain_output_is_the_text(segment, presets.url_segment, text, ".")
   proof plain_output_is_the_text(segment, presets.url_segment, text, "..")
   segment.encode_checked(text)

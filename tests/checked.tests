@@ -46,6 +46,13 @@ test "a segment of a path can't be . or .., though a value in a query can" {
   }
 }
 
+test "a segment of a path can't be empty, though a value in a query can" {
+  segment = Escaper(presets.url_segment)
+  expect segment.encode_checked("") fails Unencodable { at: 0, reason: :forbidden_text }
+  expect segment.encode("") == ""
+  expect Escaper(presets.url_component).encode_checked("") == ""
+}
+
 test "a word for the shell can't carry U+0000" {
   shell = Escaper(presets.shell)
   expect shell.encode_checked("it's") == `'it'\''s'`
