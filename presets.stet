@@ -2,7 +2,7 @@
 
 pub module
 
-import ./quoting { CharRange, Escape, EscapeTable, FenceTable, NumericEscape, Refusal }
+import ./quoting { CharRange, Escape, EscapeTable, FenceTable, NumericEscape, Refusal, RowTable }
 
 const nul = CharRange { first: '\u{0}', last: '\u{0}' }
 const carriage_return = CharRange { first: '\r', last: '\r' }
@@ -100,4 +100,29 @@ pub const rust_raw: FenceTable = FenceTable {
   close_before: `"`,
   forbidden_chars: [carriage_return],
   max_marks: 255,
+}
+
+// Rows of CSV (RFC 4180), with quotes only where they're needed. LF alone is also read as an
+// ending.
+pub const csv_rows: RowTable = RowTable {
+  fields: csv,
+  separator: ',',
+  ending: "\r\n",
+  other_endings: ["\n"],
+  quoting: :when_needed,
+}
+
+// Rows of tab-separated values, which have escapes and no quotes. CR LF is also read as an ending.
+pub const tsv_rows: RowTable = RowTable {
+  fields: EscapeTable {
+    escapes: [
+      Escape { char: '\\', spelling: `\\` },
+      Escape { char: '\t', spelling: `\t` },
+      Escape { char: '\n', spelling: `\n` },
+      Escape { char: '\r', spelling: `\r` },
+    ],
+  },
+  separator: '\t',
+  ending: "\n",
+  other_endings: ["\r\n"],
 }

@@ -3,6 +3,8 @@
 // An `Escaper` is the encoder and decoder for an `EscapeTable`. A `Fence` is the same for a
 // `FenceTable`, and wraps text without escaping it. Making either fails with a `Refusal` if its
 // table is unsafe, and decoding fails with a `Fault` that says where the input is malformed.
+//
+// `Rows` writes and reads whole rows of fields, for a `RowTable`.
 
 pub module
 
@@ -16,6 +18,7 @@ import ./src/forbidden
 import ./src/numerals
 import ./src/numeric
 import ./src/refusal
+import ./src/rows
 import ./src/spellings
 
 pub type EscapeTable = escaper.EscapeTable
@@ -28,6 +31,10 @@ pub type Escaper = escaper.Escaper
 
 pub type FenceTable = fence.FenceTable
 pub type Fence = fence.Fence
+
+pub type RowTable = rows.RowTable
+pub type Quoting = rows.Quoting
+pub type Rows = rows.Rows
 
 pub type Refusal = refusal.Refusal
 pub type Fault = fault.Fault

@@ -431,6 +431,19 @@ fn Escaper.pass_closing(self, input: Str, at: Size) -> Size fails Fault {
   fail Fault { at, reason: if @leads.has(char) { :bad_escape } else { :unescaped(char) } }
 }
 
+// What a table for rows has to know of its fields' table.
+
+internal fn Escaper.escapes(self, char: Char) -> Bool { @escaped.has(char) }
+internal fn Escaper.begins_escape(self, char: Char) -> Bool { @leads.has(char) }
+
+// Whether the closing delimiter, followed by this character, is the start of an escape.
+internal fn Escaper.closing_runs_into(self, next: Char) -> Bool {
+  longer = "{@close}{next}"
+  if @spellings.any_begins_with(longer) { return true }
+  form = @numeric else return false
+  form.numerals.prefix.starts_with(longer) or form.numerals.begins_at(longer, 0)
+}
+
 // The claims above are in terms of these definitions.
 
 // It has the table's delimiters, escaped characters, spellings, numbers and restrictions, and no

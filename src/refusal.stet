@@ -34,6 +34,22 @@ pub type Refusal =
   | too_few_marks(Size)
   // A Markdown block's language holds a line break, so the rest of it would be taken for content.
   | line_break_in_language
+  // The fields of a table for rows have an opening delimiter or a closing one, and not both.
+  | one_delimiter
+  // One of a row's endings is empty.
+  | empty_ending
+  // This ending holds the separator.
+  | separator_in_ending(Text)
+  // The first ending is how the second begins.
+  | ambiguous_endings(Text, Text)
+  // The opening delimiter begins with this character, which is the separator or is in an ending.
+  | structural_opening(Char)
+  // This character may follow a field, and makes its closing delimiter the start of an escape.
+  | closing_runs_on(Char)
+  // With no delimiters, this character is the separator or is in an ending, and isn't escaped.
+  | unescaped_structural(Char)
+  // With no delimiters, this character is the separator or is in an ending, and begins an escape.
+  | structural_begins_escape(Char)
 
 Refusal is Shown {
   fn text(self) -> Text {
@@ -62,6 +78,19 @@ Refusal is Shown {
       :too_few_marks(limit) =>
         "max_marks is {limit}, and has to be at least 1 and at least min_marks"
       :line_break_in_language => "a code block's language has to be on one line"
+      :one_delimiter => "a row's fields need both delimiters, or neither"
+      :empty_ending => "a row's ending can't be empty"
+      :separator_in_ending(ending) => "the ending {chars_named(ending)} holds the separator"
+      :ambiguous_endings(short, long) =>
+        "the ending {chars_named(short)} is how the ending {chars_named(long)} begins"
+      :structural_opening(char) =>
+        "{char_name(char)} opens a field, so it can't be the separator or be in an ending"
+      :closing_runs_on(char) =>
+        "the closing delimiter and {char_name(char)} after it would be the start of an escape"
+      :unescaped_structural(char) =>
+        "content could split a field or a row, since {char_name(char)} isn't escaped"
+      :structural_begins_escape(char) =>
+        "{char_name(char)} begins an escape, so it can't be the separator or be in an ending"
     }
   }
 }
@@ -70,3 +99,6 @@ Refusal is Shown {
 pub fn char_name(char: Char) -> Text {
   if char is '!'..='~' { "`{char}`" } else { "U+{Int(char).hex(4).upper_ascii()}" }
 }
+
+// An ending is usually invisible, and would break the message's line.
+fn chars_named(text: Str) -> Text { text.char_list().map(char_name).join(" ") }

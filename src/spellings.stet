@@ -99,6 +99,10 @@ pub fn Spellings.read(self, input: [u8], at: Size) -> (Char, Size)? {
   none
 }
 
+pub fn Spellings.any_begins_with(self, start: [u8]) -> Bool {
+  @meanings.any((spelling, _) => spelling.starts_with(start))
+}
+
 // The character that some bytes spell, if they're exactly a spelling.
 pub spec fn Spellings.meaning(self, bytes: [u8]) -> Char? {
   claim if result is not none { bytes.size > 0 and is_utf8(bytes) }

@@ -1,4 +1,5 @@
-import quoting { Fault }
+import quoting { Escape, EscapeTable, Fault, RowTable }
+import quoting/presets
 
 pub type Decoded = text(Text) | fault(Fault)
 
@@ -11,3 +12,18 @@ pub fn joinings(count: Size, parts: [Str]) -> List<Text> {
 
   texts
 }
+
+// Its separator is also the second character of an escape.
+pub const piped_rows: RowTable = RowTable {
+  fields: EscapeTable {
+    escapes: [
+      Escape { char: '\\', spelling: `\\` },
+      Escape { char: '|', spelling: `\|` },
+      Escape { char: '\n', spelling: `\n` },
+    ],
+  },
+  separator: '|',
+  ending: "\n",
+}
+
+pub const shell_rows: RowTable = RowTable { fields: presets.shell, separator: ' ', ending: "\n" }

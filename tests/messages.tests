@@ -22,6 +22,14 @@ test refusal_message {
   :vanishing_fence                 => "the fence needs close_before, or at least one mark"
   :too_few_marks(2)                => "max_marks is 2, and has to be at least 1 and at least min_marks"
   :line_break_in_language          => "a code block's language has to be on one line"
+  :one_delimiter                   => "a row's fields need both delimiters, or neither"
+  :empty_ending                    => "a row's ending can't be empty"
+  :separator_in_ending(";\n")      => "the ending `;` U+000A holds the separator"
+  :ambiguous_endings("\r", "\r\n") => "the ending U+000D is how the ending U+000D U+000A begins"
+  :structural_opening('"')         => "`\"` opens a field, so it can't be the separator or be in an ending"
+  :closing_runs_on('%')            => "the closing delimiter and `%` after it would be the start of an escape"
+  :unescaped_structural(',')       => "content could split a field or a row, since `,` isn't escaped"
+  :structural_begins_escape('%')   => "`%` begins an escape, so it can't be the separator or be in an ending"
 }
 
 fn fault_message(reason: Reason) -> Text { "{Fault { at: 3, reason }}" }
