@@ -18,6 +18,7 @@ import ./src/forbidden
 import ./src/numerals
 import ./src/numeric
 import ./src/refusal
+import ./src/row_failures
 import ./src/rows
 import ./src/spellings
 
@@ -41,3 +42,5 @@ pub type Fault = fault.Fault
 pub type Reason = fault.Reason
 pub type Unencodable = forbidden.Unencodable
 pub type Restriction = forbidden.Restriction
+pub type Unwritable = row_failures.Unwritable
+pub type Obstacle = row_failures.Obstacle

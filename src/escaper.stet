@@ -436,6 +436,8 @@ fn Escaper.pass_closing(self, input: Str, at: Size) -> Size fails Fault {
 internal fn Escaper.escapes(self, char: Char) -> Bool { @escaped.has(char) }
 internal fn Escaper.begins_escape(self, char: Char) -> Bool { @leads.has(char) }
 
+internal fn Escaper.first_forbidden(self, text: Str) -> Unencodable? { @forbidden.first_in(text) }
+
 // Whether the closing delimiter, followed by this character, is the start of an escape.
 internal fn Escaper.closing_runs_into(self, next: Char) -> Bool {
   longer = "{@close}{next}"

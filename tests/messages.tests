@@ -1,6 +1,6 @@
 // A message is all that most users see of a refusal or a fault.
 
-import quoting { Fault, Reason, Refusal, Restriction, Unencodable }
+import quoting { Fault, Obstacle, Reason, Refusal, Restriction, Unencodable, Unwritable }
 
 fn refusal_message(refusal: Refusal) -> Text { "{refusal}" }
 
@@ -49,4 +49,11 @@ test unencodable_message {
   :forbidden_text       => "at byte 3: the format can't carry this text as a whole"
   :forbidden_char('\r') => "at byte 3: the format can't carry U+000D"
   :too_many_marks       => "at byte 3: this run of marks needs a longer fence than the format allows"
+}
+
+fn unwritable_message(reason: Obstacle) -> Text { "{Unwritable { row: 1, reason }}" }
+
+test unwritable_message {
+  :no_fields => "in row 1, there are no fields"
+  :ruled_out(2, Unencodable { at: 3, reason: :forbidden_char('\r') }) => "in row 1, field 2, at byte 3: the format can't carry U+000D"
 }
