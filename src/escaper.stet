@@ -318,40 +318,79 @@ pub fn Escaper.decode_at(self, input: Str, start: Size) -> (Text, Size) fails Fa
     }
   }
 
-  var text = "", at = pass_opening(input, start, @open)
+  (text, stop) = @read_content(input, pass_opening(input, start, @open))
+  (text, @pass_closing(input, stop))
+}
+
+// Reads plain text and escapes for as long as there are any, and returns what they stand for and
+// where they stop.
+internal fn Escaper.read_content(self, input: Str, start: Size) -> (Text, Size) fails Fault {
+  require input.is_boundary(start)
+
+  claim if succeeds {
+    start <= result.1 <= input.size and input.is_boundary(result.1)
+  }
+
+  claim if fails Fault(fault) { start <= fault.at and input.is_boundary(fault.at) }
+  claim if succeeds {
+    @is_content(input, start, result.1, result.0) and not @has_number_at(input, result.1)
+  }
+
+  // It only fails for a malformed number.
+  claim if fails Fault(fault) {
+    (any text: Text { @is_content(input, start, fault.at, text) })
+      and @has_number_at(input, fault.at)
+      and fault.reason == @reason_at(input, fault.at)
+  }
+
+  claim every content: Text {
+    every stop: Size {
+      if @is_content(input, start, stop, content) and not @has_number_at(input, stop) {
+        succeeds and result.0 == content and result.1 == stop
+      }
+    }
+  }
+
+  claim every original: Text {
+    if @is_body_at(input, start, original) {
+      succeeds and result.0 == original and result.1 == start + @body_from(original, 0).size
+    }
+  }
+
+  var text = "", at = start
   loop {
     decreases input.size - at
     invariant start <= at <= input.size and input.is_boundary(at)
 
     // Whoever wrote this input, it has no fault before `at`, and can't be read another way.
-    invariant @has_read(input, start + @open.size, at, text)
+    invariant @has_read(input, start, at, text)
 
     // If the encoder wrote this input, `text` is how its content begins, and the rest is at `at`.
     invariant every original: Text {
-      if @is_written_at(input, start, original) {
-        @remains(input, at, start + @encoding(original).size, original, text)
+      if @is_body_at(input, start, original) {
+        @remains(input, at, start + @body_from(original, 0).size, original, text)
       }
     }
 
     stop = @escaped.find_or_end(input, at)
     prove every original: Text {
-      if @is_written_at(input, start, original) {
+      if @is_body_at(input, start, original) {
         @stops(
           input,
           stop,
-          start + @encoding(original).size,
+          start + @body_from(original, 0).size,
           original,
           text.bytes + input.bytes[at..stop],
         )
       }
     } by {
-      plain_run_is_read(self, input, at, stop, start + @encoding(original).size, original, text)
+      plain_run_is_read(self, input, at, stop, start + @body_from(original, 0).size, original, text)
     }
 
-    proof plain_text_is_read(self, input, start + @open.size, at, stop, text)
+    proof plain_text_is_read(self, input, start, at, stop, text)
     text.add(input[at..stop])
-    (char, end) = @read_escape(input, stop) else return (text, @pass_closing(input, stop))
-    proof piece_is_read(self, input, start + @open.size, stop, end, text, char)
+    (char, end) = @read_escape(input, stop) else return (text, stop)
+    proof piece_is_read(self, input, start, stop, end, text, char)
     text.push_char(char)
     at = end
   }
@@ -368,7 +407,7 @@ fn Escaper.read_escape(self, input: Str, at: Size) -> (Char, Size)? fails Fault 
   claim if succeeds and result is some((char, end)) { @is_escape(input, at, end, char) }
   claim if succeeds and result is none { not @has_number_at(input, at) }
   claim if fails Fault(fault) {
-    fault.at == at and fault.reason == @reason_at(input, at) and not @is_closing(input, at)
+    fault.at == at and fault.reason == @reason_at(input, at) and @has_number_at(input, at)
   }
 
   claim every char: Char {
@@ -379,7 +418,7 @@ fn Escaper.read_escape(self, input: Str, at: Size) -> (Char, Size)? fails Fault 
     }
   }
 
-  claim if @closes_at(input, at) { succeeds and result is none }
+  claim if @halts_at(input, at) { succeeds and result is none }
   claim every char: Char {
     if @is_escape_at(input, at, char) {
       succeeds
@@ -420,15 +459,20 @@ fn Escaper.pass_closing(self, input: Str, at: Size) -> Size fails Fault {
   claim succeeds == @is_closing(input, at)
   claim if succeeds { result == at + @close.size }
   claim if fails Fault(fault) { fault.at == at and fault.reason == @reason_at(input, at) }
-  claim if @closes_at(input, at) { succeeds and result == at + @close.size }
 
-  char = char_at(input, at) else {
-    if @close.is_empty() { return at }
-    fail Fault { at, reason: :not_closed }
-  }
+  is_closed = if @close.is_empty() { at == input.size } else { input[at..].starts_with(@close) }
+  if is_closed { at + @close.size } else { fail @fault_at(input, at) }
+}
 
-  if not @close.is_empty() and input[at..].starts_with(@close) { return at + @close.size }
-  fail Fault { at, reason: if @leads.has(char) { :bad_escape } else { :unescaped(char) } }
+// Describes a place where the content stops, and shouldn't.
+internal fn Escaper.fault_at(self, input: Str, at: Size) -> Fault {
+  require input.is_boundary(at)
+  proved require not @has_number_at(input, at)
+
+  claim result.at == at and result.reason == @reason_at(input, at)
+
+  char = char_at(input, at) else return Fault { at, reason: :not_closed }
+  Fault { at, reason: if @leads.has(char) { :bad_escape } else { :unescaped(char) } }
 }
 
 // What a table for rows has to know of its fields' table.
@@ -518,4 +562,17 @@ spec fn Escaper.may_end_at(self, input: [u8], end: Int) -> Bool {
 
 pub spec fn Escaper.is_written_at(self, input: [u8], start: Int, text: Str) -> Bool {
   appears_at(input, @encoding(text), start) and @may_end_at(input, start + @encoding(text).size)
+}
+
+// What the encoder writes between the delimiters is at `start`, and no more content follows it.
+internal spec fn Escaper.is_body_at(self, input: [u8], start: Int, text: Str) -> Bool {
+  body = @body_from(text, 0)
+  appears_at(input, body, start) and @halts_at(input, start + body.size)
+}
+
+// Neither plain text nor an escape begins at `at`, even a malformed number.
+internal spec fn Escaper.halts_at(self, input: [u8], at: Int) -> Bool {
+  (at == input.size or @escaped.is_at(input, at))
+    and not (@numeric is some(form) and form.numerals.is_begun(input, at))
+    and every end in at..=input.size { @spellings.meaning(input[at..end]) is none }
 }

@@ -15,12 +15,6 @@ proof fn char_is_whole(text: Str, at: Int) {
   prove char_at(text, at) is not none
 }
 
-proof fn first_char_appears(input: [u8], part: [u8], at: Int) {
-  require appears_at(input, part, at), char_in(part, 0) is not none
-
-  claim char_in(input, at) == char_in(part, 0)
-}
-
 proof fn plain_run_is_copied(escaper: Escaper, text: Str, at: Int, stop: Int) {
   require 0 <= at <= stop <= text.size <= 1 << 48, text.is_boundary(at), text.is_boundary(stop)
   require every index in at..stop { not escaper.escaped.is_at(text, index) }
@@ -34,15 +28,11 @@ proof fn plain_run_is_copied(escaper: Escaper, text: Str, at: Int, stop: Int) {
   }
 }
 
-spec fn Escaper.closes_at(self, input: [u8], at: Int) -> Bool {
-  appears_at(input, @close, at) and @may_end_at(input, at + @close.size)
-}
-
 spec fn Escaper.is_escape_at(self, input: [u8], at: Int, char: Char) -> Bool {
   @escaped.has(char) and appears_at(input, @escape_of(char), at)
 }
 
-spec fn Escaper.has_number_at(self, input: Str, at: Size) -> Bool {
+internal spec fn Escaper.has_number_at(self, input: Str, at: Size) -> Bool {
   at <= input.size and @numeric is some(form) and form.numerals.begins_at(input, at)
 }
 
@@ -95,17 +85,17 @@ spec fn Escaper.remains(self, input: [u8], at: Int, end: Int, original: Str, don
   original.bytes.starts_with(done)
     and original.is_boundary(done.size)
     and appears_at(input, body, at)
-    and @closes_at(input, at + body.size)
-    and end == at + body.size + @close.size
+    and @halts_at(input, end)
+    and end == at + body.size
 }
 
-// The same, where the next thing is an escape or the closing delimiter.
+// The same, where the next thing is an escape or the end of the content.
 spec fn Escaper.stops(self, input: [u8], at: Int, end: Int, original: Str, done: [u8]) -> Bool {
   if char_in(original, done.size) is some(char) {
     @is_escape_at(input, at, char)
       and @remains(input, at + @escape_of(char).size, end, original, done + utf8_of(Int(char)))
   } else {
-    done == original.bytes and @closes_at(input, at) and end == at + @close.size
+    done == original.bytes and @halts_at(input, at) and end == at
   }
 }
 
@@ -127,10 +117,7 @@ proof fn plain_run_is_read(
 
   claim escaper.stops(input, stop, end, original, done + input.bytes[at..stop])
 
-  if done.size == original.size {
-    if escaper.close.size > 0 { first_char_appears(input, escaper.close, at) }
-    return
-  }
+  if done.size == original.size { return }
 
   char_is_whole(original, done.size)
   char = char_in(original, done.size) else return

@@ -23,7 +23,7 @@ pub spec fn Escaper.is_fault_of_whole(self, input: [u8], fault: Fault) -> Bool {
   fault.at < input.size and any text: Text { @is_quotation(input, 0, fault.at, text) }
 }
 
-spec fn Escaper.reason_at(self, input: [u8], at: Int) -> Reason {
+internal spec fn Escaper.reason_at(self, input: [u8], at: Int) -> Reason {
   char = char_in(input, at) else return :not_closed
   if @numeric is some(form) and form.numerals.has_number_at(input, at) { return :not_a_character }
   if @is_lead(char) { :bad_escape } else { :unescaped(char) }
@@ -38,9 +38,11 @@ spec fn Escaper.is_lead(self, char: Char) -> Bool {
 
 // After the opening delimiter, the input stands for `text` up to `stop`, and has no piece there.
 spec fn Escaper.content_ends(self, input: [u8], start: Int, stop: Int, text: [u8]) -> Bool {
-  appears_at(input, @open, start)
-    and @stands_for(input, start + @open.size, stop, text)
-    and not @has_piece_at(input, stop)
+  appears_at(input, @open, start) and @is_content(input, start + @open.size, stop, text)
+}
+
+internal spec fn Escaper.is_content(self, input: [u8], start: Int, stop: Int, text: [u8]) -> Bool {
+  @stands_for(input, start, stop, text) and not @has_piece_at(input, stop)
 }
 
 // The input from `at` to `end` is one piece for each character of `text`.
