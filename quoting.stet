@@ -44,3 +44,4 @@ pub type Unencodable = forbidden.Unencodable
 pub type Restriction = forbidden.Restriction
 pub type Unwritable = row_failures.Unwritable
 pub type Obstacle = row_failures.Obstacle
+pub type RowFault = row_failures.RowFault

@@ -16,8 +16,10 @@ pub type Reason =
   | bad_escape
   // The number here is no character's, or the numbers after it don't complete one.
   | not_a_character
-  // The quotation has ended, and the input hasn't.
+  // The quotation has ended, and the input hasn't. In a row, no separator or ending comes next.
   | trailing_text
+  // A row's field holds this character, so it has to be quoted, and isn't.
+  | unquoted(Char)
 
 Fault is Shown {
   fn text(self) -> Text {
@@ -28,6 +30,7 @@ Fault is Shown {
       :bad_escape => "unknown or malformed escape"
       :not_a_character => "this numeric escape doesn't spell a whole, valid character"
       :trailing_text => "unexpected text after the closing delimiter"
+      :unquoted(char) => "a field that holds {char_name(char)} has to be quoted"
     }
 
     "at byte {@at}: {problem}"

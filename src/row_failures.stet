@@ -1,5 +1,7 @@
-// What's reported about rows that can't be written. Rows and fields count from 0 in each call.
+// What's reported about rows that can't be written or read. Rows and fields count from 0 in each
+// call.
 
+import ./fault { Fault, Reason }
 import ./forbidden { Unencodable }
 
 // The first row that can't be written.
@@ -22,4 +24,13 @@ Obstacle is Shown {
 
 Unwritable is Shown {
   fn text(self) -> Text { "in row {@row}, {@reason}" }
+}
+
+// The first fault in the input. `at` counts bytes from the start of the whole input.
+pub data RowFault { at: Size, reason: Reason, row: Size, field: Size }
+
+RowFault is Shown {
+  fn text(self) -> Text {
+    "in row {@row}, field {@field}, {Fault { at: @at, reason: @reason }}"
+  }
 }

@@ -2,8 +2,9 @@
 
 import ./char_set { CharSet, char_at }
 import ./escaper { EscapeTable, Escaper }
+import ./fault { Fault }
 import ./refusal { Refusal }
-import ./row_failures { Obstacle, Unwritable }
+import ./row_failures { Obstacle, RowFault, Unwritable }
 
 // A format for rows, as plain data. The separator and every character of every ending are called
 // structural.
@@ -26,6 +27,8 @@ pub type Rows {
   escaper: Escaper,
   separator: Char,
   ending: Text,
+  // All that are read, including the one that's written.
+  endings: List<Text>,
   quoting: Quoting,
   // The first character of the opening delimiter, if there are delimiters.
   opener: Char?,
@@ -60,6 +63,7 @@ pub fn Rows.new(table: RowTable) -> Rows fails Refusal {
     escaper,
     separator: table.separator,
     ending: table.ending,
+    endings,
     quoting: table.quoting,
     opener,
     needs_quotes: CharSet(reserved, table.fields.numeric?.ranges else []),
@@ -121,4 +125,99 @@ fn Rows.goes_bare(self, field: Str, is_alone: Bool) -> Bool {
     and @opener is not none
     and not (is_alone and field.is_empty())
     and @needs_quotes.find_or_end(field, 0) == field.size
+}
+
+// Returns all of the input's rows. The last ending may be missing.
+pub fn Rows.read(self, input: Str) -> List<List<Text>> fails RowFault {
+  var rows = List<List<Text>>(), at: Size = 0
+  while at < input.size {
+    (row, next) = @read_row(input, at, rows.size)
+    rows.push(row)
+    at = next
+  }
+
+  rows
+}
+
+// Reads the row that begins at byte `start`, and returns its fields and where the next row begins.
+// At the end of the input there's no row.
+pub fn Rows.read_at(self, input: Str, start: Size) -> (List<Text>, Size)? fails RowFault {
+  require input.is_boundary(start)
+
+  if start == input.size { none } else { @read_row(input, start, 0) }
+}
+
+fn Rows.read_row(self, input: Str, start: Size, index: Size) -> (List<Text>, Size) fails RowFault {
+  require input.is_boundary(start)
+
+  var fields = List<Text>(), at = start
+  loop {
+    decreases input.size - at
+    invariant start <= at <= input.size and input.is_boundary(at)
+
+    (field, stop) = @read_field(input, at) catch fault {
+      fail RowFault { at: fault.at, reason: fault.reason, row: index, field: fields.size }
+    }
+
+    fields.push(field)
+    if @pass_ending(input, stop) is some(next) { return (fields, next) }
+    at = stop + @separator.utf8_size()
+  }
+}
+
+// Returns a field and where it stops, which is at a separator, an ending or the end of the input.
+fn Rows.read_field(self, input: Str, start: Size) -> (Text, Size) fails Fault {
+  require input.is_boundary(start)
+
+  claim if succeeds { start <= result.1 and @ends_field(input, result.1) }
+
+  opener = @opener else return @read_escaped(input, start)
+  if char_at(input, start) == opener {
+    @read_quoted(input, start)
+  } else {
+    @read_bare(input, start)
+  }
+}
+
+// Every structural character is escaped and begins no escape, so the content stops at the first
+// that's outside one.
+fn Rows.read_escaped(self, input: Str, start: Size) -> (Text, Size) fails Fault {
+  require input.is_boundary(start)
+
+  (text, stop) = @escaper.read_content(input, start)
+  if not @ends_field(input, stop) { fail @escaper.fault_at(input, stop) }
+  (text, stop)
+}
+
+fn Rows.read_quoted(self, input: Str, start: Size) -> (Text, Size) fails Fault {
+  require input.is_boundary(start)
+
+  (text, stop) = @escaper.decode_at(input, start)
+  if not @ends_field(input, stop) { fail Fault { at: stop, reason: :trailing_text } }
+  (text, stop)
+}
+
+fn Rows.read_bare(self, input: Str, start: Size) -> (Text, Size) fails Fault {
+  require input.is_boundary(start)
+
+  stop = @needs_quotes.find_or_end(input, start)
+  if char_at(input, stop) is some(char) and not @ends_field(input, stop) {
+    fail Fault { at: stop, reason: :unquoted(char) }
+  }
+
+  (input[start..stop], stop)
+}
+
+fn Rows.ends_field(self, input: Str, at: Size) -> Bool {
+  require input.is_boundary(at)
+
+  char_at(input, at) == @separator or @pass_ending(input, at) is not none
+}
+
+// If a row can end at `at`, returns where the next begins.
+fn Rows.pass_ending(self, input: Str, at: Size) -> Size? {
+  require input.is_boundary(at)
+
+  if at == input.size { return at }
+  at + (try @endings.first_where(ending => input[at..].starts_with(ending))).size
 }

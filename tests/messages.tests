@@ -1,6 +1,6 @@
 // A message is all that most users see of a refusal or a fault.
 
-import quoting { Fault, Obstacle, Reason, Refusal, Restriction, Unencodable, Unwritable }
+import quoting { Fault, Obstacle, Reason, Refusal, Restriction, RowFault, Unencodable, Unwritable }
 
 fn refusal_message(refusal: Refusal) -> Text { "{refusal}" }
 
@@ -41,6 +41,7 @@ test fault_message {
   :bad_escape      => "at byte 3: unknown or malformed escape"
   :not_a_character => "at byte 3: this numeric escape doesn't spell a whole, valid character"
   :trailing_text   => "at byte 3: unexpected text after the closing delimiter"
+  :unquoted('\r')  => "at byte 3: a field that holds U+000D has to be quoted"
 }
 
 fn unencodable_message(reason: Restriction) -> Text { "{Unencodable { at: 3, reason }}" }
@@ -57,3 +58,6 @@ test unwritable_message {
   :no_fields => "in row 1, there are no fields"
   :ruled_out(2, Unencodable { at: 3, reason: :forbidden_char('\r') }) => "in row 1, field 2, at byte 3: the format can't carry U+000D"
 }
+
+expect "{RowFault { at: 3, reason: :bad_escape, row: 1, field: 2 }}"
+  == "in row 1, field 2, at byte 3: unknown or malformed escape"
