@@ -44,10 +44,10 @@ pub fn clashes_with_number(table: EscapeTable, row: Escape) -> Bool {
 }
 
 // A character, and how many bytes of the input stand for it.
-data Piece { char: Char, size: Int }
+pub data Piece { char: Char, size: Int }
 
 // Every way to read the first character of `rest`.
-fn first_pieces(table: EscapeTable, rest: Str) -> List<Piece> {
+pub fn first_pieces(table: EscapeTable, rest: Str) -> List<Piece> {
   char = rest.char_list().first() else return []
   var pieces = (table.escapes + table.aliases)
     .filter(row => rest.starts_with(row.spelling))
@@ -70,7 +70,7 @@ fn numeric_pieces(form: NumericEscape, rest: Str) -> List<Piece> {
   pieces
 }
 
-fn is_escaped(table: EscapeTable, char: Char) -> Bool {
+pub fn is_escaped(table: EscapeTable, char: Char) -> Bool {
   table.escapes.any(row => row.char == char)
     or table.numeric is some(form) and form.ranges.any(range => range.first <= char <= range.last)
 }
@@ -97,7 +97,7 @@ fn first_number(form: NumericEscape, rest: Str) -> (Int, Int)? {
 }
 
 // A number that has got this far isn't taken for the closing delimiter, even if it's malformed.
-fn has_first_digit(table: EscapeTable, rest: Str) -> Bool {
+pub fn has_first_digit(table: EscapeTable, rest: Str) -> Bool {
   form = table.numeric else return false
   first_number(NumericEscape { ..form, width: 1, suffix: "" }, rest) is not none
 }
@@ -120,7 +120,7 @@ fn char_for(numbers: [Int], unit: Unit) -> Char? {
 }
 
 // Why the decoder can't go on with `rest`.
-fn reason_for(table: EscapeTable, rest: Str) -> Reason {
+pub fn reason_for(table: EscapeTable, rest: Str) -> Reason {
   char = rest.char_list().first() else return :not_closed
   var openings = (table.escapes + table.aliases).map(row => row.spelling)
   if table.numeric is some(form) {

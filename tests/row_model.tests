@@ -1,0 +1,277 @@
+// A slow checker, writer and reader of rows, which work straight from a table. Every small table
+// over a tiny alphabet has to agree with them.
+
+import csv
+import quoting {
+  CharRange, Escape, EscapeTable, Escaper, Fault, NumericEscape, RowFault, RowTable, Rows,
+}
+import quoting/presets
+import ./escape_model { first_pieces, has_first_digit, is_escaped, reason_for }
+import ./helpers { joinings, piped_rows }
+
+fn endings_of(table: RowTable) -> List<Text> { [table.ending] + table.other_endings }
+
+fn structural_chars(table: RowTable) -> List<Char> {
+  "{table.separator}{endings_of(table).join("")}".char_list()
+}
+
+fn starts_an_escape(fields: EscapeTable, text: Str) -> Bool {
+  (fields.escapes + fields.aliases).any(row => row.spelling.starts_with(text))
+    or fields.numeric is some(form) and form.prefix.starts_with(text)
+    or has_first_digit(fields, text)
+}
+
+// The escape table is taken to be a good one.
+fn model_accepts(table: RowTable) -> Bool {
+  fields = table.fields
+  endings = endings_of(table)
+  if (fields.open == "") != (fields.close == "") { return false }
+  for ending in endings {
+    if ending == "" or ending.contains("{table.separator}") { return false }
+    if endings.any(other => other.size > ending.size and other.starts_with(ending)) { return false }
+  }
+
+  if fields.open == "" {
+    return structural_chars(table)
+      .all(char => is_escaped(fields, char) and not starts_an_escape(fields, "{char}"))
+  }
+
+  followers = endings.map(ending => ending.char_list()[0]) + [table.separator]
+  not structural_chars(table).any(char => fields.open.starts_with("{char}"))
+    and not followers.any(char => starts_an_escape(fields, "{fields.close}{char}"))
+}
+
+fn needs_quotes(table: RowTable, char: Char) -> Bool {
+  structural_chars(table).has(char)
+    or is_escaped(table.fields, char)
+    or table.fields.open.starts_with("{char}")
+}
+
+fn model_line(table: RowTable, escaper: Escaper, row: [Text]) -> Text {
+  may_be_bare = table.fields.open != "" and table.quoting == :when_needed and row != [""]
+  written = row.map(field => {
+    is_bare = may_be_bare and not field.char_list().any(char => needs_quotes(table, char))
+    if is_bare { field } else { escaper.encode(field) }
+  })
+
+  written.join("{table.separator}") + table.ending
+}
+
+fn is_field_end(table: RowTable, rest: Str) -> Bool {
+  rest == ""
+    or rest.starts_with("{table.separator}")
+    or endings_of(table).any(ending => rest.starts_with(ending))
+}
+
+// Takes a character or an escape at a time, until the field ends.
+fn model_field(table: RowTable, input: Str, edit at: Int) -> Text fails Fault {
+  fields = table.fields
+  is_quoted = fields.open != "" and input[at..].starts_with("{fields.open.char_list()[0]}")
+  if is_quoted { return model_quotation(table, input, edit at) }
+
+  var text = ""
+  while not is_field_end(table, input[at..]) {
+    char = input[at..].char_list()[0]
+    if fields.open != "" and needs_quotes(table, char) {
+      fail Fault { at, reason: :unquoted(char) }
+    }
+
+    piece = first_pieces(fields, input[at..]).first()
+      else fail Fault { at, reason: reason_for(fields, input[at..]) }
+
+    text.push_char(piece.char)
+    at += piece.size
+  }
+
+  text
+}
+
+fn model_quotation(table: RowTable, input: Str, edit at: Int) -> Text fails Fault {
+  fields = table.fields
+  for char in fields.open.chars {
+    if not input[at..].starts_with("{char}") { fail Fault { at, reason: :not_opened } }
+    at += char.utf8_size()
+  }
+
+  var text = ""
+  while first_pieces(fields, input[at..]).first() is some(piece) {
+    text.push_char(piece.char)
+    at += piece.size
+  }
+
+  if not input[at..].starts_with(fields.close) or has_first_digit(fields, input[at..]) {
+    fail Fault { at, reason: reason_for(fields, input[at..]) }
+  }
+
+  at += fields.close.size
+  if not is_field_end(table, input[at..]) { fail Fault { at, reason: :trailing_text } }
+  text
+}
+
+type Reading = rows(List<List<Text>>) | fault(RowFault)
+
+fn model_read(table: RowTable, input: Str) -> Reading {
+  var rows = List<List<Text>>(), row = List<Text>(), at = 0
+  while at < input.size or not row.is_empty() {
+    field = model_field(table, input, edit at) catch fault {
+      return :fault(RowFault {
+        at: fault.at,
+        reason: fault.reason,
+        row: rows.size,
+        field: row.size,
+      })
+    }
+
+    row.push(field)
+    if input[at..].starts_with("{table.separator}") {
+      at += table.separator.utf8_size()
+    } else {
+      at += endings_of(table).first_where(ending => input[at..].starts_with(ending))?.size else 0
+      rows.push(replace(edit row, []))
+    }
+  }
+
+  :rows(rows)
+}
+
+fn real_read(rows: Rows, input: Str) -> Reading {
+  Reading.rows(rows.read(input)) catch fault { Reading.fault(fault) }
+}
+
+fn read_one_by_one(rows: Rows, input: Str) -> Reading {
+  var found = List<List<Text>>(), at: Size = 0
+  loop {
+    next = rows.read_at(input, at) catch fault {
+      return :fault(RowFault { ..fault, row: found.size + fault.row })
+    }
+
+    (row, end) = next else return :rows(found)
+    found.push(row)
+    at = end
+  }
+}
+
+// Two of these begin with the same byte, and one is a digit.
+const alphabet: [Str] = ["a", "é", "è", "1"]
+
+fn small_field_tables() -> List<EscapeTable> {
+  ranges: List<CharRange> = [CharRange { first: '1', last: 'a' }]
+  numbers = NumericEscape { ranges, prefix: "a", digits: :octal, width: 3 }
+  rests: List<EscapeTable> = [
+    EscapeTable { escapes: [Escape { char: 'a', spelling: "aa" }] },
+    EscapeTable {
+      escapes: [Escape { char: 'a', spelling: "aé" }, Escape { char: 'é', spelling: "a1" }],
+    },
+    EscapeTable {
+      escapes: [
+        Escape { char: 'a', spelling: "aa" },
+        Escape { char: 'é', spelling: "aé" },
+        Escape { char: 'è', spelling: "aèé" },
+        Escape { char: '1', spelling: "a1" },
+      ],
+    },
+    EscapeTable { numeric: numbers, escapes: [Escape { char: 'é', spelling: "aé" }] },
+  ]
+
+  var tables = List<EscapeTable>()
+  for rest in rests {
+    for (open, close) in [("", ""), ("a", ""), ("", "a"), ("a", "a"), ("é1", "a"), ("1", "é")] {
+      tables.push(EscapeTable { ..rest, open, close })
+    }
+  }
+
+  tables.filter(table => (Escaper(table).encode("") == table.open + table.close) catch _ { false })
+}
+
+fn small_row_tables() -> List<RowTable> {
+  var tables = List<RowTable>()
+  for fields in small_field_tables() {
+    for separator in alphabet.join("").chars {
+      for ending in joinings(2, alphabet) {
+        table = RowTable { fields, separator, ending, quoting: :when_needed }
+        tables.push(table)
+        for other in ["è", "1é"] { tables.push(RowTable { ..table, other_endings: [other] }) }
+      }
+    }
+  }
+
+  tables
+}
+
+test "every small table for rows is refused just if the model refuses it" {
+  for table in small_row_tables() {
+    if model_accepts(table) { expect Rows(table) succeeds } else { expect Rows(table) fails _ }
+  }
+
+  // The tests below would pass if there were none of some kind.
+  accepted = small_row_tables().filter(model_accepts)
+  expect accepted.size == 165
+  for has_delimiters in [true, false] {
+    kind = accepted.filter(table => (table.fields.open != "") == has_delimiters)
+    expect kind.any(table => table.fields.numeric is not none)
+    expect kind.any(table => table.other_endings.size > 0 and table.ending.char_count() > 1)
+  }
+}
+
+test "every small table writes rows as the model does, and they read back" {
+  texts = joinings(2, alphabet)
+  var samples: List<List<Text>> = texts.map(text => [text])
+  for text in texts { samples.extend([[text, ""], ["", text], [text, text, "b"]]) }
+  for safe in small_row_tables().filter(model_accepts) {
+    for table in [safe, RowTable { ..safe, quoting: :always }] {
+      rows = Rows(table)
+      escaper = Escaper(table.fields)
+      written = rows.write(samples)
+      expect written == samples.map(row => model_line(table, escaper, row)).join("")
+      expect rows.read(written) == samples
+    }
+  }
+}
+
+test "every small table reads what the model does, and finds its faults" {
+  inputs = joinings(4, alphabet)
+  for table in small_row_tables().filter(model_accepts) {
+    rows = Rows(table)
+    for input in inputs {
+      expected = model_read(table, input)
+      expect real_read(rows, input) == expected
+      expect read_one_by_one(rows, input) == expected
+    }
+  }
+}
+
+test "the presets read what the model does, on longer inputs" {
+  (table, parts) = each(
+    (presets.csv_rows, ["é", `"`, ",", "\r", "\n"]),
+    (presets.tsv_rows, ["t", `\`, "\t", "\r", "\n"]),
+    (piped_rows, ["n", `\`, "|", "é", "\n"]),
+  )
+  rows = Rows(table)
+  for input in joinings(6, parts) { expect real_read(rows, input) == model_read(table, input) }
+}
+
+test "any rows come back, however they were written" (samples: List<List<Text>>) {
+  rows = Rows(each(presets.csv_rows, presets.tsv_rows, piped_rows))
+  var appended = "", written = List<List<Text>>()
+  for row in samples {
+    if row.is_empty() {
+      expect rows.append(edit appended, row) fails _
+    } else {
+      rows.append(edit appended, row)
+      written.push(row)
+    }
+  }
+
+  expect rows.write(written) == appended
+  expect rows.read(appended) == written
+}
+
+test "CSV rows agree with the csv library, both ways" {
+  rows = Rows(presets.csv_rows)
+  texts = joinings(3, ["é", `"`, ",", "\r", "\n", " "])
+  samples = each(texts.map(text => List.filled(1, text)), texts.map(text => List.filled(2, text)))
+  var writer = csv.Writer.for_programs(',')
+  for row in samples { writer.write_row(row) }
+  expect rows.read(writer.take_text()) == samples
+  expect csv.rows(rows.write(samples), ',') == samples
+}
