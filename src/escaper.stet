@@ -10,7 +10,9 @@ import ./numeric { Numeric, NumericEscape, bytes_of, number_begins, spelled_in_p
 import ./proofs/bytes { parts_appear }
 import ./refusal { Refusal }
 import ./rules/restrictions { comes_first, forbids }
-import ./rules/tables { has_spelling, is_escaped, is_flaw_of_escaper, is_spelled_twice }
+import ./rules/tables {
+  has_spelling, is_escaped, is_flaw_of_escaper, is_spelled_twice, leads_escape, starts_escape,
+}
 import ./spellings { Escape, Spellings }
 
 // A quoting scheme, as plain data. Either delimiter may be empty, and a quotation with no closing
@@ -35,8 +37,8 @@ pub data EscapeTable {
 // encoder never copies anything that could begin one, and both directions can pass over the text
 // between escaped characters without looking at it further.
 pub type Escaper {
-  open: Text,
-  close: Text,
+  internal readonly open: Text,
+  internal readonly close: Text,
   escaped: CharSet,
   written: Map<Char, Text>,
   spellings: Spellings,
@@ -478,12 +480,27 @@ internal fn Escaper.fault_at(self, input: Str, at: Size) -> Fault {
 // What a table for rows has to know of its fields' table.
 
 internal fn Escaper.escapes(self, char: Char) -> Bool { @escaped.has(char) }
-internal fn Escaper.begins_escape(self, char: Char) -> Bool { @leads.has(char) }
+
+internal fn Escaper.begins_escape(self, char: Char) -> Bool {
+  claim result == @is_lead(char)
+  claim every table: EscapeTable {
+    if @is_from(table) { result == leads_escape(table, char) }
+  }
+
+  @leads.has(char)
+}
 
 internal fn Escaper.first_forbidden(self, text: Str) -> Unencodable? { @forbidden.first_in(text) }
 
 // Whether the closing delimiter, followed by this character, is the start of an escape.
 internal fn Escaper.closing_runs_into(self, next: Char) -> Bool {
+  claim result == @is_escape_start(@close.bytes + bytes_of(next))
+  claim every table: EscapeTable {
+    if @is_from(table) {
+      result == starts_escape(table, table.close.bytes + bytes_of(next))
+    }
+  }
+
   longer = "{@close}{next}"
   if @spellings.any_begins_with(longer) { return true }
   form = @numeric else return false
@@ -554,6 +571,14 @@ pub spec fn Escaper.may_precede(self, next: u8) -> Bool {
     } else {
       true
     }
+}
+
+internal spec fn Escaper.is_escape_start(self, start: [u8]) -> Bool {
+  (any bytes: List<u8> {
+    @spellings.meaning(bytes) is not none and bytes.starts_with(start)
+  })
+    or @numeric is some(form)
+      and (form.numerals.prefix.bytes.starts_with(start) or form.numerals.is_begun(start, 0))
 }
 
 spec fn Escaper.may_end_at(self, input: [u8], end: Int) -> Bool {

@@ -1,10 +1,15 @@
 // Writes and reads rows of fields, from a table that says how they're quoted and kept apart.
 
-import ./char_set { CharSet, char_at }
+import ./char_set { CharSet, char_at, char_in }
 import ./escaper { EscapeTable, Escaper }
 import ./fault { Fault }
+import ./numeric { bytes_of }
 import ./refusal { Refusal }
 import ./row_failures { Obstacle, RowFault, Unwritable }
+import ./rules/tables {
+  endings_of, follows_field, is_flaw_of_endings, is_flaw_of_rows, is_flaw_of_structure,
+  is_structural, needs_quotes,
+}
 
 // A format for rows, as plain data. The separator and every character of every ending are called
 // structural.
@@ -35,22 +40,90 @@ pub type Rows {
   // The characters that a bare field can't hold.
   needs_quotes: CharSet,
 }
+  claim @opener == char_in(@escaper.open, 0) and (@opener is none) == @escaper.close.is_empty()
+  claim if @opener is some(first) { @needs_quotes.has(first) }
+  claim @endings.has(@ending) and are_distinct(@endings, @separator)
+  claim @stops_any_field(@separator)
+  claim every ending in @endings {
+    char_in(ending, 0) is some(first) and @stops_any_field(first)
+  }
 
 pub fn Rows.new(table: RowTable) -> Rows fails Refusal {
+  claim never panics except ["deep recursion"]
+  claim terminates
+  claim if succeeds { result.is_from(table) }
+  claim if fails Refusal(refusal) { is_flaw_of_rows(table, refusal) }
+  claim if succeeds {
+    every refusal: Refusal { not is_flaw_of_rows(table, refusal) }
+  }
+
   escaper = Escaper(table.fields)
+  check_structure(table, escaper)
+  Rows {
+    escaper,
+    separator: table.separator,
+    ending: table.ending,
+    endings: table.endings(),
+    quoting: table.quoting,
+    opener: char_at(table.fields.open, 0),
+    needs_quotes: chars_needing_quotes(table),
+  }
+}
+
+fn RowTable.endings(self) -> List<Text> {
+  claim result == endings_of(self)
+
+  [@ending] + @other_endings
+}
+
+fn RowTable.structural_chars(self) -> List<Char> {
+  claim every char: Char { result.has(char) == is_structural(self, char) }
+  claim every char: Char {
+    if follows_field(self, char) { result.has(char) }
+  }
+
+  var chars: List<Char> = [@separator]
+  for ending in @endings() { chars.append(ending.char_list()) }
+  chars
+}
+
+fn chars_needing_quotes(table: RowTable) -> CharSet {
+  claim every char: Char { result.has(char) == needs_quotes(table, char) }
+  claim every char: Char {
+    if follows_field(table, char) { result.has(char) }
+  }
+
+  var chars = table.fields.escapes.map(escape => escape.char) + table.structural_chars()
+  if char_at(table.fields.open, 0) is some(opener) { chars.push(opener) }
+  CharSet(chars, table.fields.numeric?.ranges else [])
+}
+
+// Refuses a table whose fields could be mistaken for what's between them.
+fn check_structure(table: RowTable, escaper: Escaper) fails Refusal {
+  proved require escaper.is_from(table.fields)
+  claim if fails Refusal(refusal) { is_flaw_of_structure(table, refusal) }
+  claim if succeeds {
+    every refusal: Refusal { not is_flaw_of_structure(table, refusal) }
+  }
+
+  claim if succeeds { are_distinct(endings_of(table), table.separator) }
+  claim if succeeds { escaper.open.is_empty() == escaper.close.is_empty() }
+  claim if succeeds {
+    every char: Char {
+      if follows_field(table, char) { stops_field(escaper, char) }
+    }
+  }
+
   if table.fields.open.is_empty() != table.fields.close.is_empty() { fail :one_delimiter }
+  check_endings(table.endings(), table.separator)
 
-  endings = [table.ending] + table.other_endings
-  check_endings(endings, table.separator)
-
-  structural = [table.separator] + endings.flat_map(ending => ending.char_list())
-  opener = char_at(table.fields.open, 0)
-  var reserved = table.fields.escapes.map(escape => escape.char) + structural
-  if opener is some(first) {
-    if structural.has(first) { fail :structural_opening(first) }
-    reserved.push(first)
-    for next in [table.separator] + endings.filter_map(ending => char_at(ending, 0)) {
-      if escaper.closing_runs_into(next) { fail :closing_runs_on(next) }
+  structural = table.structural_chars()
+  if char_at(table.fields.open, 0) is some(opener) {
+    if structural.has(opener) { fail :structural_opening(opener) }
+    for next in structural {
+      if table.may_follow_field(next) and escaper.closing_runs_into(next) {
+        fail :closing_runs_on(next)
+      }
     }
   } else {
     for char in structural {
@@ -58,19 +131,22 @@ pub fn Rows.new(table: RowTable) -> Rows fails Refusal {
       if escaper.begins_escape(char) { fail :structural_begins_escape(char) }
     }
   }
+}
 
-  Rows {
-    escaper,
-    separator: table.separator,
-    ending: table.ending,
-    endings,
-    quoting: table.quoting,
-    opener,
-    needs_quotes: CharSet(reserved, table.fields.numeric?.ranges else []),
-  }
+fn RowTable.may_follow_field(self, char: Char) -> Bool {
+  claim result == follows_field(self, char)
+
+  char == @separator or @endings().any(ending => char_at(ending, 0) == char)
 }
 
 fn check_endings(endings: [Text], separator: Char) fails Refusal {
+  claim if fails Refusal(refusal) { is_flaw_of_endings(endings, separator, refusal) }
+  claim if succeeds {
+    every refusal: Refusal { not is_flaw_of_endings(endings, separator, refusal) }
+  }
+
+  claim if succeeds { are_distinct(endings, separator) }
+
   for ending in endings {
     if ending.is_empty() { fail :empty_ending }
     if ending.char_list().has(separator) { fail :separator_in_ending(ending) }
@@ -220,4 +296,36 @@ fn Rows.pass_ending(self, input: Str, at: Size) -> Size? {
 
   if at == input.size { return at }
   at + (try @endings.first_where(ending => input[at..].starts_with(ending))).size
+}
+
+// The claims above are in terms of these definitions.
+
+// It has the table's parts, and no others. So what's claimed of Rows holds of their table.
+pub spec fn Rows.is_from(self, table: RowTable) -> Bool {
+  @escaper.is_from(table.fields)
+    and @separator == table.separator
+    and @ending == table.ending
+    and @endings == endings_of(table)
+    and @quoting == table.quoting
+    and every char: Char { @needs_quotes.has(char) == needs_quotes(table, char) }
+}
+
+// No ending can be taken for the separator, for another ending, or for nothing.
+spec fn are_distinct(endings: [Text], separator: Char) -> Bool {
+  every ending in endings {
+    ending.size > 0 and char_in(ending, 0) != separator and every other in endings {
+      if other.bytes.starts_with(ending) { other == ending }
+    }
+  }
+}
+
+// After a field that isn't bare, this character can't be taken for more of it. Nor can it open one.
+spec fn stops_field(escaper: Escaper, char: Char) -> Bool {
+  if escaper.open.size == 0 { return escaper.escapes(char) and not escaper.is_lead(char) }
+  char_in(escaper.open, 0) != char
+    and not escaper.is_escape_start(escaper.close.bytes + bytes_of(char))
+}
+
+spec fn Rows.stops_any_field(self, char: Char) -> Bool {
+  stops_field(@escaper, char) and @needs_quotes.has(char)
 }

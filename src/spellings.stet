@@ -100,6 +100,8 @@ pub fn Spellings.read(self, input: [u8], at: Size) -> (Char, Size)? {
 }
 
 pub fn Spellings.any_begins_with(self, start: [u8]) -> Bool {
+  claim result == any bytes: List<u8> { @meaning(bytes) is not none and bytes.starts_with(start) }
+
   @meanings.any((spelling, _) => spelling.starts_with(start))
 }
 

@@ -30,7 +30,7 @@ internal spec fn Escaper.reason_at(self, input: [u8], at: Int) -> Reason {
 }
 
 // Some escape begins with this character.
-spec fn Escaper.is_lead(self, char: Char) -> Bool {
+internal spec fn Escaper.is_lead(self, char: Char) -> Bool {
   (any bytes: List<u8> {
     @spellings.meaning(bytes) is not none and char_in(bytes, 0) == char
   }) or @numeric is some(form) and char_in(form.numerals.prefix, 0) == char

@@ -5,8 +5,9 @@ import ../char_set { CharRange, char_in }
 import ../escaper { EscapeTable }
 import ../fence { FenceTable }
 import ../numerals { digits_needed }
-import ../numeric { Numeric, NumericEscape, first_number }
+import ../numeric { Numeric, NumericEscape, bytes_of, first_number }
 import ../refusal { Refusal }
+import ../rows { RowTable }
 import ../spellings { Escape }
 
 pub spec fn is_flaw_of_escaper(table: EscapeTable, refusal: Refusal) -> Bool {
@@ -87,12 +88,66 @@ pub spec fn is_flaw_of_fence(table: FenceTable, refusal: Refusal) -> Bool {
   }
 }
 
+pub spec fn is_flaw_of_rows(table: RowTable, refusal: Refusal) -> Bool {
+  is_flaw_of_escaper(table.fields, refusal) or is_flaw_of_structure(table, refusal)
+}
+
+pub spec fn is_flaw_of_structure(table: RowTable, refusal: Refusal) -> Bool {
+  fields = table.fields
+  match refusal {
+    :one_delimiter => (fields.open.size == 0) != (fields.close.size == 0)
+    :structural_opening(char) => char_in(fields.open, 0) == char and is_structural(table, char)
+    :closing_runs_on(char) => fields.close.size > 0
+      and follows_field(table, char)
+      and starts_escape(fields, fields.close.bytes + bytes_of(char))
+    :unescaped_structural(char) =>
+      fields.open.size == 0 and is_structural(table, char) and not is_escaped(fields, char)
+    :structural_begins_escape(char) =>
+      fields.open.size == 0 and is_structural(table, char) and leads_escape(fields, char)
+    else => is_flaw_of_endings(endings_of(table), table.separator, refusal)
+  }
+}
+
+pub spec fn is_flaw_of_endings(endings: [Text], separator: Char, refusal: Refusal) -> Bool {
+  match refusal {
+    :empty_ending => any ending in endings { ending.size == 0 }
+    :separator_in_ending(ending) => endings.has(ending) and ending.char_list().has(separator)
+    :ambiguous_endings(short, long) =>
+      endings.has(short) and endings.has(long) and short != long and long.bytes.starts_with(short)
+    else => false
+  }
+}
+
+pub spec fn endings_of(table: RowTable) -> [Text] { [table.ending] + table.other_endings }
+
+pub spec fn is_structural(table: RowTable, char: Char) -> Bool {
+  char == table.separator or any ending in endings_of(table) { ending.char_list().has(char) }
+}
+
+pub spec fn follows_field(table: RowTable, char: Char) -> Bool {
+  char == table.separator or any ending in endings_of(table) { char_in(ending, 0) == char }
+}
+
+pub spec fn needs_quotes(table: RowTable, char: Char) -> Bool {
+  is_structural(table, char)
+    or is_escaped(table.fields, char)
+    or char_in(table.fields.open, 0) == char
+}
+
 // With the byte after it, the closing delimiter could be the start of an escape.
 pub spec fn runs_into_escape(table: EscapeTable, next: u8) -> Bool {
-  longer = table.close.bytes + [next]
-  (any row in table.escapes + table.aliases { row.spelling.bytes.starts_with(longer) })
+  starts_escape(table, table.close.bytes + [next])
+}
+
+pub spec fn starts_escape(table: EscapeTable, bytes: [u8]) -> Bool {
+  (any row in table.escapes + table.aliases { row.spelling.bytes.starts_with(bytes) })
     or table.numeric is some(form)
-      and (form.prefix.bytes.starts_with(longer) or begins_as_number(longer, form))
+      and (form.prefix.bytes.starts_with(bytes) or begins_as_number(bytes, form))
+}
+
+pub spec fn leads_escape(table: EscapeTable, char: Char) -> Bool {
+  (any row in table.escapes + table.aliases { char_in(row.spelling, 0) == char })
+    or table.numeric is some(form) and char_in(form.prefix, 0) == char
 }
 
 pub spec fn is_escaped(table: EscapeTable, char: Char) -> Bool {
