@@ -490,7 +490,17 @@ internal fn Escaper.begins_escape(self, char: Char) -> Bool {
   @leads.has(char)
 }
 
-internal fn Escaper.first_forbidden(self, text: Str) -> Unencodable? { @forbidden.first_in(text) }
+internal fn Escaper.first_forbidden(self, text: Str) -> Unencodable? {
+  claim every table: EscapeTable {
+    if @is_from(table) { (result is none) == is_carried(table, text) }
+  }
+
+  claim every table: EscapeTable {
+    if @is_from(table) and result is some(found) { is_first_ruled_out(table, text, found) }
+  }
+
+  @forbidden.first_in(text)
+}
 
 // Whether the closing delimiter, followed by this character, is the start of an escape.
 internal fn Escaper.closing_runs_into(self, next: Char) -> Bool {
@@ -536,6 +546,24 @@ pub spec fn Escaper.is_from(self, table: EscapeTable) -> Bool {
 
 spec fn rules_out(table: EscapeTable, text: Str, at: Int, reason: Restriction) -> Bool {
   forbids(table.forbidden_texts, table.forbidden_chars, text, at, reason)
+}
+
+pub spec fn is_carried(table: EscapeTable, text: Str) -> Bool {
+  opaque
+
+  every at: Size {
+    every reason: Restriction { not rules_out(table, text, at, reason) }
+  }
+}
+
+pub spec fn is_first_ruled_out(table: EscapeTable, text: Str, found: Unencodable) -> Bool {
+  opaque
+
+  rules_out(table, text, found.at, found.reason) and every at: Size {
+    every reason: Restriction {
+      if rules_out(table, text, at, reason) { comes_first(found, at, reason) }
+    }
+  }
 }
 
 // What the encoder writes for a text.

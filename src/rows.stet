@@ -1,7 +1,9 @@
 // Writes and reads rows of fields, from a table that says how they're quoted and kept apart.
 
+part rules/writing
+
 import ./char_set { CharSet, char_at, char_in }
-import ./escaper { EscapeTable, Escaper }
+import ./escaper { EscapeTable, Escaper, is_carried, is_first_ruled_out }
 import ./fault { Fault }
 import ./numeric { bytes_of }
 import ./refusal { Refusal }
@@ -158,8 +160,30 @@ fn check_endings(endings: [Text], separator: Char) fails Refusal {
 
 // Returns the rows, each with its ending, or fails at the first that can't be written.
 pub fn Rows.write(self, rows: [List<Text>]) -> Text fails Unwritable {
+  claim never panics except ["deep recursion"]
+  claim terminates
+  claim if succeeds {
+    result == @lines_from(rows, 0) and every row in rows { row.size > 0 }
+  }
+
+  claim every table: RowTable {
+    if @is_from(table) {
+      succeeds == every row in rows { is_writable(table, row) }
+    }
+  }
+
+  claim every table: RowTable {
+    if @is_from(table) and fails Unwritable(found) {
+      found.row < rows.size
+        and (every earlier in 0..found.row { is_writable(table, rows[earlier]) })
+        and is_first_obstacle(table, rows[found.row], found.reason)
+    }
+  }
+
   var out = ""
   for index, row in rows {
+    invariant out + @lines_from(rows, index) == @lines_from(rows, 0)
+
     if @obstacle_in(row) is some(reason) { fail Unwritable { row: index, reason } }
     @write_row(edit out, row)
   }
@@ -169,11 +193,33 @@ pub fn Rows.write(self, rows: [List<Text>]) -> Text fails Unwritable {
 
 // Appends one row and its ending to `out`, or fails and leaves `out` as it was.
 pub fn Rows.append(self, edit out: Text, row: [Text]) fails Unwritable {
+  claim never panics except ["deep recursion"]
+  claim terminates
+  claim if succeeds { out == old out + @line_from(row, 0) and row.size > 0 } else { out == old out }
+  claim every table: RowTable {
+    if @is_from(table) { succeeds == is_writable(table, row) }
+  }
+
+  claim every table: RowTable {
+    if @is_from(table) and fails Unwritable(found) {
+      found.row == 0 and is_first_obstacle(table, row, found.reason)
+    }
+  }
+
   if @obstacle_in(row) is some(reason) { fail Unwritable { row: 0, reason } }
   @write_row(edit out, row)
 }
 
 fn Rows.obstacle_in(self, row: [Text]) -> Obstacle? {
+  claim if result is none { row.size > 0 }
+  claim every table: RowTable {
+    if @is_from(table) { (result is none) == is_writable(table, row) }
+  }
+
+  claim every table: RowTable {
+    if @is_from(table) and result is some(obstacle) { is_first_obstacle(table, row, obstacle) }
+  }
+
   if row.is_empty() { return :no_fields }
   for index, field in row {
     if @escaper.first_forbidden(field) is some(found) { return :ruled_out(index, found) }
@@ -183,23 +229,24 @@ fn Rows.obstacle_in(self, row: [Text]) -> Obstacle? {
 }
 
 fn Rows.write_row(self, edit out: Text, row: [Text]) {
-  for index, field in row {
-    if index > 0 { out.push_char(@separator) }
-    if @goes_bare(field, is_alone: row.size == 1) {
-      out.add(field)
-    } else {
-      @escaper.encode_into(edit out, field)
-    }
-  }
+  claim out == old out + @line_from(row, 0)
 
-  out.add(@ending)
+  for index, field in row {
+    invariant out + @line_from(row, index) == old out + @line_from(row, 0)
+
+    if @goes_bare(field, row.size) { out.add(field) } else { @escaper.encode_into(edit out, field) }
+
+    if index + 1 < row.size { out.push_char(@separator) } else { out.add(@ending) }
+  }
 }
 
 // A row of one empty field is quoted, since many readers skip an empty line.
-fn Rows.goes_bare(self, field: Str, is_alone: Bool) -> Bool {
+fn Rows.goes_bare(self, field: Str, field_count: Size) -> Bool {
+  claim result == @is_written_bare(field, field_count)
+
   @quoting == :when_needed
     and @opener is not none
-    and not (is_alone and field.is_empty())
+    and not (field_count == 1 and field.is_empty())
     and @needs_quotes.find_or_end(field, 0) == field.size
 }
 

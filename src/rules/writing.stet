@@ -1,0 +1,46 @@
+// What's written for rows, and which can't be written. The writer is proved to keep to these
+// definitions.
+
+part of rows
+
+// What's written for the rows from `index` on.
+pub spec fn Rows.lines_from(self, rows: [List<Text>], index: Int) -> [u8] {
+  decreases max(rows.size - index, 0)
+
+  row = rows.get(index) else return []
+  @line_from(row, 0) + @lines_from(rows, index + 1)
+}
+
+// What's written for a row's fields from `index` on, each followed by a separator or the ending.
+pub spec fn Rows.line_from(self, row: [Text], index: Int) -> [u8] {
+  decreases max(row.size - index, 0)
+
+  field = row.get(index) else return []
+  after = if index == row.size - 1 { @ending.bytes } else { bytes_of(@separator) }
+  @field_text(field, row.size) + after + @line_from(row, index + 1)
+}
+
+// What's written for a field in a row of `count` fields.
+spec fn Rows.field_text(self, field: Str, count: Int) -> [u8] {
+  if @is_written_bare(field, count) { field.bytes } else { @escaper.encoding(field) }
+}
+
+spec fn Rows.is_written_bare(self, field: Str, count: Int) -> Bool {
+  @escaper.open.size > 0
+    and @quoting == :when_needed
+    and (field.size > 0 or count != 1)
+    and every at in 0..field.size { not @needs_quotes.is_at(field, at) }
+}
+
+pub spec fn is_writable(table: RowTable, row: [Text]) -> Bool {
+  row.size > 0 and every field in row { is_carried(table.fields, field) }
+}
+
+pub spec fn is_first_obstacle(table: RowTable, row: [Text], obstacle: Obstacle) -> Bool {
+  match obstacle {
+    :no_fields => row.size == 0
+    :ruled_out(index, why) => index < row.size
+      and (every earlier in 0..index { is_carried(table.fields, row[earlier]) })
+      and is_first_ruled_out(table.fields, row[index], why)
+  }
+}
