@@ -1,8 +1,9 @@
 // The package's promises, each stated of the real calls. This file is only here for its proofs.
 
 import ./presets
-import ./quoting { EscapeTable, Escaper, Fence }
+import ./quoting { EscapeTable, Escaper, Fence, Rows }
 import ./src/escaper { byte_stays_out, plain_output_is_the_text }
+import ./src/rows { line_is_row, lines_are_rows }
 import ./src/rules/tables { runs_into_escape }
 
 // Any text comes back from any table that was accepted.
@@ -67,6 +68,42 @@ pub fn fence_ends_where_written(fence: Fence, before: Str, text: Str, after: Str
   end = line.size
   line.add(after)
   fence.decode_at(line, before.size) == (text, end)
+}
+
+// Any rows that can be written come back, from any table that was accepted.
+pub fn rows_round_trip(format: Rows, rows: [List<Text>]) -> Bool {
+  claim never panics except ["deep recursion"]
+  claim succeeds and result
+
+  text = format.write(rows) catch _ { return true }
+  proof lines_are_rows(format, text, 0, rows, 0)
+  format.read(text) == rows
+}
+
+// The reader stops exactly where the writer did, whatever is in the row or around it.
+pub fn row_ends_where_written(format: Rows, before: Str, row: [Text], after: Str) -> Bool {
+  claim never panics except ["deep recursion"]
+  claim succeeds and result
+
+  var text: Text = before
+  format.append(edit text, row) catch _ { return text == before }
+  end = text.size
+  text.add(after)
+  proof line_is_row(format, text, before.size, row, 0)
+  format.read_at(text, before.size) is some((found, next)) and found == row and next == end
+}
+
+// The presets are accepted, and carry any rows that have fields.
+pub fn presets_carry_any_rows(rows: [List<Text>]) -> Bool {
+  claim if every row in rows { row.size > 0 } { succeeds and result }
+
+  csv = Rows(presets.csv_rows)
+  tsv = Rows(presets.tsv_rows)
+  as_csv = csv.write(rows)
+  as_tsv = tsv.write(rows)
+  proof lines_are_rows(csv, as_csv, 0, rows, 0)
+  proof lines_are_rows(tsv, as_tsv, 0, rows, 0)
+  csv.read(as_csv) == rows and tsv.read(as_tsv) == rows
 }
 
 // The rest are about the harm that the presets' restrictions are there to prevent. Each is in terms

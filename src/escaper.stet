@@ -402,6 +402,8 @@ internal fn Escaper.read_content(self, input: Str, start: Size) -> (Text, Size) 
 fn Escaper.read_escape(self, input: Str, at: Size) -> (Char, Size)? fails Fault {
   require at <= input.size
 
+  claim never panics
+  claim terminates
   claim if succeeds and result is some((_, end)) {
     at < end <= input.size and input.is_boundary(end)
   }
@@ -572,7 +574,7 @@ pub spec fn Escaper.encoding(self, text: Str) -> [u8] {
 }
 
 // The text from `at` on, with each escaped character replaced.
-spec fn Escaper.body_from(self, text: [u8], at: Int) -> [u8] {
+internal spec fn Escaper.body_from(self, text: [u8], at: Int) -> [u8] {
   decreases max(text.size - at, 0)
 
   char = char_in(text, at) else return []

@@ -133,6 +133,80 @@ proof fn plain_run_is_read(
   }
 }
 
+// What the encoder writes between the delimiters is content, as src/rules/ defines that.
+pub proof fn body_is_content(escaper: Escaper, input: Str, start: Size, text: Str) {
+  require input.size <= 1 << 48, text.size <= 1 << 48
+  require escaper.is_body_at(input, start, text)
+
+  claim escaper.is_content(input, start, start + escaper.body_from(text, 0).size, text)
+
+  body_stands_for_text(escaper, input, start, text, 0)
+}
+
+proof fn body_stands_for_text(escaper: Escaper, input: Str, at: Size, text: Str, index: Size) {
+  require input.size <= 1 << 48, text.size <= 1 << 48, text.is_boundary(index)
+  require appears_at(input, escaper.body_from(text, index), at)
+  decreases text.size - index
+
+  claim escaper.stands_for(input, at, at + escaper.body_from(text, index).size, text.bytes[index..])
+
+  if index == text.size { return }
+  char_is_whole(text, index)
+  char = char_in(text, index) else return
+  next = index + char.utf8_size()
+  piece = if escaper.escaped.has(char) { escaper.escape_of(char) } else { text.bytes[index..next] }
+  parts_appear(input, piece, escaper.body_from(text, next), at)
+  if escaper.escaped.has(char) {
+    prove escaper.is_escape_at(input, at, char)
+    prove escaper.read_escape(input, at) is some(found)
+      and escaper.is_escape(input, at, found.1, found.0)
+  }
+
+  prove escaper.is_piece(input, at, at + piece.size, char)
+  prove char_in(text.bytes[index..], 0) == char
+  body_stands_for_text(escaper, input, at + piece.size, text, next)
+}
+
+// This goes by the whole of the next character, where `may_precede` has only its first byte.
+pub proof fn encoding_is_quotation(
+  escaper: Escaper,
+  input: Str,
+  start: Size,
+  text: Str,
+  next: Char,
+) {
+  require input.size <= 1 << 48, text.size <= 1 << 48
+  require input.is_boundary(start), appears_at(input, escaper.encoding(text), start)
+  require char_in(input, start + escaper.encoding(text).size) == next
+  require escaper.close.size > 0, not escaper.is_escape_start(escaper.close.bytes + bytes_of(next))
+
+  claim escaper.is_quotation(input, start, start + escaper.encoding(text).size, text)
+
+  body = escaper.body_from(text, 0)
+  parts_appear(input, escaper.open.bytes + body, escaper.close, start)
+  parts_appear(input, escaper.open, body, start)
+  closing_halts(escaper, input, start + escaper.open.size + body.size, next)
+  body_is_content(escaper, input, start + escaper.open.size, text)
+}
+
+proof fn closing_halts(escaper: Escaper, input: Str, at: Size, next: Char) {
+  require input.size <= 1 << 48
+  require appears_at(input, escaper.close, at), char_in(input, at + escaper.close.size) == next
+  require escaper.close.size > 0, not escaper.is_escape_start(escaper.close.bytes + bytes_of(next))
+
+  claim escaper.halts_at(input, at)
+
+  longer = escaper.close.bytes + bytes_of(next)
+  char_has_its_bytes(input, at + escaper.close.size, next)
+  prove appears_at(input, longer, at)
+
+  // An escape is whole characters, so it's no longer than the delimiter, or has all of `next`.
+  prove every end in at + escaper.close.size + 1..at + longer.size { not input.is_boundary(end) }
+  prove every end in at..=input.size {
+    if escaper.spellings.meaning(input.bytes[at..end]) is not none { input.is_boundary(end) }
+  }
+}
+
 // Without a numeric escape, each byte of the output is from the text or the table.
 pub proof fn byte_stays_out(escaper: Escaper, table: EscapeTable, text: Str, byte: u8) {
   require escaper.is_from(table), table.numeric is none
