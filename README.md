@@ -1,8 +1,8 @@
 # quoting
 
 Declare an escaping scheme once, as a table, and get an encoder and a decoder that match. Or wrap
-text unescaped, in a fence that it can't close. An unsafe table is refused with a reason, and
-malformed input is reported at its first fault.
+text unescaped, in a fence that it can't close, or write and read whole rows, as in CSV. An unsafe
+table is refused with a reason, and malformed input is reported at its first fault.
 
 Add it to your project with `stet add PATH/TO/THIS/FOLDER local/quoting`.
 
@@ -39,8 +39,8 @@ fn main() {
 ````
 
 demo/main.stet is a longer tour. `presets` has the tables `json`, `csv`, `shell`, `url_component`
-and `url_segment` for an Escaper, and `markdown_block(language)` and `rust_raw` for a Fence. A
-language that holds a line break or a backtick is refused.
+and `url_segment` for an Escaper, `markdown_block(language)` and `rust_raw` for a Fence, and
+`csv_rows` and `tsv_rows` for Rows. A language that holds a line break or a backtick is refused.
 
 **Use `encode_checked` when another program will read the output,** such as a shell, a compiler or
 a web server. Some formats can't carry every text, and `encode` writes those without a word. Plain
@@ -118,7 +118,7 @@ same character, as with `&#39;` for `'` beside `&#…;`. A spelling is written j
 Any other that begins with a number's prefix and a digit is refused.
 
 An escape may begin with the closing delimiter, as `""` does in CSV. Then put something between one
-quotation and the next, such as a comma, since `"a""b"` is a single field.
+quotation and the next, such as a comma, since `"a""b"` is a single field. `Rows` does that for you.
 
 ## A FenceTable
 
@@ -135,6 +135,66 @@ inline code, though Markdown itself needs that to be on one line.
 
 A table is refused if the marks could touch the content, if the mark is in `open_after`,
 `close_before` or `padding`, or if `min_marks` is 0 and there's no `close_before`.
+
+## Rows
+
+```stet
+import local/quoting { Rows }
+import local/quoting/presets
+
+fn main() {
+  csv = Rows(presets.csv_rows)
+  text = csv.write([["id", "name"], ["12", "Smith, J"]])  // id,name and 12,"Smith, J"
+  Console.print(csv.read(text)[1][1])  // Smith, J
+  _ = csv.read("a,b\n\"c\"d") catch fault {
+    Console.print("row {fault.row}, field {fault.field}, byte {fault.at}")  // row 1, field 0, byte 7
+  }
+}
+```
+
+`Rows(table)` checks a `RowTable`, and fails with a `Refusal`.
+
+| Field | Meaning |
+|-|-|
+| `fields` | The `EscapeTable` for each field. |
+| `separator` | The character between fields. |
+| `ending` | The text that's written after every row. |
+| `other_endings` | More endings, which are read but never written. |
+| `quoting` | `:always` (the default) or `:when_needed`. Both read alike. |
+
+`csv_rows` has commas, CR LF and quotes when needed, and also reads LF. `tsv_rows` has tabs, LF, no
+quotes and the escapes `\\`, `\t`, `\n` and `\r`, and also reads CR LF. Neither stops a spreadsheet
+from running a field that begins with `=` as a formula.
+
+| Call | What it does |
+|-|-|
+| `write(rows)` | Returns the rows as text. They may differ in length. |
+| `append(edit out, row)` | Appends one row to `out`, which is left as it was if that fails. |
+| `read(input)` | Returns all the rows. The last ending may be missing, and an empty line is a row of one empty field. |
+| `read_at(input, start)` | Returns `(fields, next)` for one row, or none at the input's end. `start` has to be a character boundary. |
+
+The separator and every character of every ending are *structural*. A character *needs quotes* if
+it's structural, is escaped, or is the opening delimiter's first. With delimiters and
+`:when_needed`, a field is written bare, as just its text, unless it holds such a character, or is
+empty and alone in its row. Every other field is written as its table encodes it.
+
+With delimiters, a field that begins with the opening one's first character is read as a quotation,
+and anything after it but a separator, an ending or the input's end is `:trailing_text`. Any other
+field is bare, and a character there that needs quotes is `:unquoted(char)`. With no delimiters, a
+field is decoded up to a separator or an ending that's outside any escape.
+
+Writing fails with an `Unwritable { row, reason }`, for the first row that can't be written. The
+reason is `:no_fields`, or `:ruled_out(field, why)` with the `Unencodable` that `encode_checked`
+gives for that field. Reading fails with a `RowFault { at, reason, row, field }`, where `at` counts
+bytes from the start of the whole input. Rows and fields count from 0 in each call, and both
+failures can be printed.
+
+A table is refused if:
+- its escape table is refused, or has just one delimiter
+- an ending is empty, holds the separator, or begins a different ending
+- with delimiters, the opening one begins with a structural character, or the closing one, followed
+  by the separator or an ending's first character, is the start of an escape
+- with none, a structural character isn't escaped, or begins an escape
 
 ## What's proved
 
@@ -168,22 +228,35 @@ Otherwise the fault is on a character boundary, has the right reason, and is the
 - For a fence that opens, it's at the end of an input that has no closing fence.
 - Trailing text is reported where a whole quotation ends.
 
-**Any table and any text.** Checking a table and encoding, checked or not, come to an end and never
-panic, provided that there's stack for a numeric escape. That takes one call for each digit of a
-number, which is 255 at most, however long the text is. No proof covers running out of memory.
+**Rows,** for every table that's accepted:
+- Any rows that are written read back as the same rows and fields. `read_at` reads an appended row
+  back and stops where it ended, whatever is before or after it (proved.stet).
+- The text has just the quotes, separators and endings that are described above. Writing fails just
+  if a row has no fields or a field is ruled out, and names the first. A failed append changes
+  nothing (src/rules/writing.stet). The two presets write any rows that have fields.
+- `read` and `read_at` come to an end and never panic, on any input. They accept just the rows that
+  the table describes. Otherwise as many whole rows and fields come first as the fault says, and the
+  next field is well formed up to the fault and can't go on or end there (src/rules/reading.stet).
 
-**Checked at run time:** `decode_at` panics if its `start` isn't a character boundary of the input.
+**Any table and any text.** Checking a table, encoding, checked or not, and writing rows come to an
+end and never panic, provided that there's stack for a numeric escape. That takes one call for each
+digit of a number, which is 255 at most, however long the text is. No proof covers running out of
+memory.
+
+**Checked at run time:** `decode_at` and `read_at` panic if `start` isn't a character boundary of
+the input.
 
 **Only tested:**
 - that the presets match their formats. The proofs are about this package's decoder, and another
-  program's may differ, as listed above. The tests compare JSON and URLs with Stet's libraries, and
-  Markdown with a model of CommonMark. CSV, the shell and Rust only have examples.
+  program's may differ, as listed above. The tests compare JSON, URLs and CSV rows with Stet's
+  libraries, and Markdown with a model of CommonMark. TSV, the shell and Rust only have examples.
 - the radix and the case of each kind of `digits`, which the claims share with the code
 - that the presets forbid no more than is listed above
 - the wording of each message
 - that encoding, checked or not, and decoding take linear time, on awkward texts and malformed
-  inputs of about 8 MB (test/large.stet)
+  inputs of about 8 MB (test/large.stet), and that writing and reading rows do, all at once or row
+  by row (test/large_rows.stet)
 
-The definitions in src/rules/ could be wrong themselves, so the tests also compare both decoders
-and both checked encodings with separate models, on small tables and every short input over a tiny
-alphabet.
+The definitions in src/rules/ could be wrong themselves, so the tests also compare both decoders,
+both checked encodings and rows with separate models, on small tables and every short input over a
+tiny alphabet.

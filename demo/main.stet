@@ -1,6 +1,7 @@
-// A tour of the package: a table of your own, a fault, a refused table, a CSV row and a fence.
+// A tour of the package: a table of your own, a fault, a refused table, a CSV row by hand, whole
+// rows and a fence.
 
-import quoting { CharRange, Escape, EscapeTable, Escaper, Fence, NumericEscape }
+import quoting { CharRange, Escape, EscapeTable, Escaper, Fence, NumericEscape, Rows }
 import quoting/presets
 
 const log_field = EscapeTable {
@@ -37,6 +38,15 @@ fn show_csv_row() {
   Console.print("the first field is {first}, and ends at byte {end}")
 }
 
+fn show_rows() {
+  csv = Rows(presets.csv_rows)
+  var sheet = ""
+  for row in csv.read("12,Ann\n\"13\",\"Smith, J\"") { csv.append(edit sheet, row) }
+  Console.print(sheet.trim_end())
+
+  _ = csv.read("id,size\n12,7\" single") catch fault { Console.print("malformed {fault}") }
+}
+
 fn show_fence() {
   block = Fence(presets.markdown_block("markdown"))
   Console.print(block.encode("Run this:\n```sh\nmake\n```"))
@@ -45,5 +55,6 @@ fn show_fence() {
 fn main() {
   show_own_table()
   show_csv_row()
+  show_rows()
   show_fence()
 }

@@ -11,6 +11,9 @@ test "the tour prints what it should" {
     "refused: content could close the quotation, since `)` isn't escaped",
     `"12"" vinyl","jazz, live"`,
     `the first field is 12" vinyl, and ends at byte 12`,
+    "12,Ann",
+    `13,"Smith, J"`,
+    "malformed in row 1, field 1, at byte 12: a field that holds `\"` has to be quoted",
     "````markdown",
     "Run this:",
     "```sh",
