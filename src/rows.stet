@@ -187,8 +187,6 @@ pub fn Rows.write(self, rows: [List<Text>]) -> Text fails Unwritable {
 
   var out = ""
   for index, row in rows {
-    invariant out + @lines_from(rows, index) == @lines_from(rows, 0)
-
     if @obstacle_in(row) is some(reason) { fail Unwritable { row: index, reason } }
     @write_row(edit out, row)
   }
@@ -271,7 +269,6 @@ pub fn Rows.read(self, input: Str) -> List<List<Text>> fails RowFault {
   var rows = List<List<Text>>(), at: Size = 0
   while at < input.size {
     decreases input.size - at
-    invariant rows.size <= at <= input.size and input.is_boundary(at)
     invariant @are_rows(input, 0, at, rows)
     invariant every whole: List<List<Text>> {
       if @are_rows(input, 0, input.size, whole) {

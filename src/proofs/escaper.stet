@@ -162,8 +162,6 @@ proof fn body_stands_for_text(escaper: Escaper, input: Str, at: Size, text: Str,
       and escaper.is_escape(input, at, found.1, found.0)
   }
 
-  prove escaper.is_piece(input, at, at + piece.size, char)
-  prove char_in(text.bytes[index..], 0) == char
   body_stands_for_text(escaper, input, at + piece.size, text, next)
 }
 
@@ -183,8 +181,6 @@ pub proof fn encoding_is_quotation(
   claim escaper.is_quotation(input, start, start + escaper.encoding(text).size, text)
 
   body = escaper.body_from(text, 0)
-  parts_appear(input, escaper.open.bytes + body, escaper.close, start)
-  parts_appear(input, escaper.open, body, start)
   closing_halts(escaper, input, start + escaper.open.size + body.size, next)
   body_is_content(escaper, input, start + escaper.open.size, text)
 }
@@ -198,7 +194,6 @@ proof fn closing_halts(escaper: Escaper, input: Str, at: Size, next: Char) {
 
   longer = escaper.close.bytes + bytes_of(next)
   char_has_its_bytes(input, at + escaper.close.size, next)
-  prove appears_at(input, longer, at)
 
   // An escape is whole characters, so it's no longer than the delimiter, or has all of `next`.
   prove every end in at + escaper.close.size + 1..at + longer.size { not input.is_boundary(end) }

@@ -44,7 +44,6 @@ pub proof fn line_is_row(format: Rows, input: Str, start: Size, row: [Text], ind
     field_is_written(format, input, start, row[index], row.size, stop)
   } else {
     separator = bytes_of(format.separator)
-    parts_appear(input, field + separator, format.line_from(row, index + 1), start)
     parts_appear(input, field, separator, start)
     prove char_in(input, stop) == format.separator
     field_is_written(format, input, start, row[index], row.size, stop)
@@ -68,7 +67,6 @@ pub proof fn lines_are_rows(
 
   if index == rows.size { return }
   line = format.line_from(rows[index], 0)
-  parts_appear(input, line, format.lines_from(rows, index + 1), start)
   line_is_row(format, input, start, rows[index], 0)
   lines_are_rows(format, input, start + line.size, rows, index + 1)
 }
