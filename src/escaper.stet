@@ -463,6 +463,7 @@ fn Escaper.pass_closing(self, input: Str, at: Size) -> Size fails Fault {
   claim succeeds == @is_closing(input, at)
   claim if succeeds { result == at + @close.size }
   claim if fails Fault(fault) { fault.at == at and fault.reason == @reason_at(input, at) }
+  claim if @closes_at(input, at) { succeeds and result == at + @close.size }
 
   is_closed = if @close.is_empty() { at == input.size } else { input[at..].starts_with(@close) }
   if is_closed { at + @close.size } else { fail @fault_at(input, at) }

@@ -28,6 +28,10 @@ proof fn plain_run_is_copied(escaper: Escaper, text: Str, at: Int, stop: Int) {
   }
 }
 
+spec fn Escaper.closes_at(self, input: [u8], at: Int) -> Bool {
+  appears_at(input, @close, at) and @may_end_at(input, at + @close.size)
+}
+
 spec fn Escaper.is_escape_at(self, input: [u8], at: Int, char: Char) -> Bool {
   @escaped.has(char) and appears_at(input, @escape_of(char), at)
 }
