@@ -1,7 +1,10 @@
 # Notes
 
 ## Open questions
-None.
+- Is this how you want rows written if they'd begin with U+FEFF? A table that skips the byte order
+  mark would read them back without it, against rule 7. So a first field that begins with U+FEFF is
+  quoted. If the text would still begin with one, as in TSV, which has no quotes, an extra mark goes
+  first for the reader to skip. The other choice is to fail, which rule 8 doesn't allow.
 
 ## Rules that must always hold
 1. What I encode decodes to exactly what I started with, whatever it holds.
@@ -19,6 +22,9 @@ None.
    out, bare or not. A failed append leaves my text as it was.
 9. Malformed rows never crash my program. I'm told their first fault, with its row and field.
 10. For a given table, writing and reading rows take linear time, also row by row.
+11. With a table that skips the byte order mark, a spreadsheet's file reads as the same rows,
+    whether or not it was saved with the mark. Just one U+FEFF is skipped, and only at byte 0.
+12. A position that I'm told is the true byte in my input, so it counts a mark that was skipped.
 
 ## Other rules that a user would notice
 - The decoder rejects a character that the table escapes if it appears raw. It accepts a numeric
@@ -41,6 +47,10 @@ None.
 - A fence's mark and padding are ASCII. Everything else in a table may be any text.
 - Content that a fence decodes is a slice of the input, and isn't copied.
 - Appending a row takes no notice of what my text ends with, so it doesn't add a missing ending.
+- A row that's appended to an empty text is taken to begin the input, and no other is. So a piece of
+  TSV that's written on its own may get the extra mark, which isn't skipped in the middle of a file.
+- A table that skips the byte order mark may still use U+FEFF as its separator, or in an ending, a
+  delimiter or an escape. At byte 0 it's the mark.
 - A call that appends or reads one row reports it as row 0, wherever it is.
 - Part of an ending, such as a lone CR in CSV, is a fault where it begins, even at the input's end.
   It's `trailing_text` after a quotation, `unquoted` in a bare field, and `unescaped` where there
