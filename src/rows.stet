@@ -27,7 +27,11 @@ pub data RowTable {
   // More endings, which are read but never written.
   other_endings: List<Text> = [],
   quoting: Quoting = :always,
+  // Whether one U+FEFF at byte 0 of the input is skipped, as a spreadsheet may put one there.
+  skips_byte_order_mark: Bool = false,
 }
+
+const byte_order_mark = "\u{feff}"
 
 // Which fields are written between delimiters. Both kinds are read alike.
 pub type Quoting = always | when_needed
@@ -40,6 +44,7 @@ pub type Rows {
   // All that are read, including the one that's written.
   endings: List<Text>,
   quoting: Quoting,
+  skips_byte_order_mark: Bool,
   // The first character of the opening delimiter, if there are delimiters.
   opener: Char?,
   // The characters that a bare field can't hold.
@@ -72,6 +77,7 @@ pub fn Rows.new(table: RowTable) -> Rows fails Refusal {
     ending: table.ending,
     endings: table.endings(),
     quoting: table.quoting,
+    skips_byte_order_mark: table.skips_byte_order_mark,
     opener: char_at(table.fields.open, 0),
     needs_quotes: chars_needing_quotes(table),
   }
@@ -255,29 +261,31 @@ fn Rows.goes_bare(self, field: Str, field_count: Size) -> Bool {
 
 // Returns all of the input's rows. The last ending may be missing.
 pub fn Rows.read(self, input: Str) -> List<List<Text>> fails RowFault {
+  spec first = @row_start(input, 0)
+
   claim never panics
   claim terminates
-  claim if succeeds { @are_rows(input, 0, input.size, result) }
+  claim if succeeds { @are_rows(input, first, input.size, result) }
   claim if fails RowFault(fault) {
     input.is_boundary(fault.at) and @is_first_fault(input, fault)
   }
 
   claim every whole: List<List<Text>> {
-    if @are_rows(input, 0, input.size, whole) { succeeds and result == whole }
+    if @are_rows(input, first, input.size, whole) { succeeds and result == whole }
   }
 
-  var rows = List<List<Text>>(), at: Size = 0
+  var rows = List<List<Text>>(), at = @pass_mark(input, 0)
   while at < input.size {
     decreases input.size - at
-    invariant @are_rows(input, 0, at, rows)
+    invariant @are_rows(input, first, at, rows)
     invariant every whole: List<List<Text>> {
-      if @are_rows(input, 0, input.size, whole) {
+      if @are_rows(input, first, input.size, whole) {
         rows.is_prefix_of(whole) and @are_rows(input, at, input.size, whole[rows.size..])
       }
     }
 
     (row, next) = @read_row(input, at, rows.size)
-    proof one_more_row(self, input, 0, at, next, rows, row)
+    proof one_more_row(self, input, first, at, next, rows, row)
     rows.push(row)
     at = next
   }
@@ -286,30 +294,49 @@ pub fn Rows.read(self, input: Str) -> List<List<Text>> fails RowFault {
 }
 
 // Reads the row that begins at byte `start`, and returns its fields and where the next row begins.
-// At the end of the input there's no row.
+// At the end of the input there's no row. A byte order mark is only skipped if `start` is 0.
 pub fn Rows.read_at(self, input: Str, start: Size) -> (List<Text>, Size)? fails RowFault {
   require input.is_boundary(start)
 
+  spec first = @row_start(input, start)
+
   claim never panics
   claim terminates
-  claim (succeeds and result is none) == (start == input.size)
+  claim (succeeds and result is none) == (first == input.size)
   claim if succeeds and result is some((row, end)) {
-    start < end and input.is_boundary(end) and @is_row(input, start, end, row)
+    first < end and input.is_boundary(end) and @is_row(input, first, end, row)
   }
 
   claim if fails RowFault(fault) {
-    input.is_boundary(fault.at) and fault.row == 0 and @is_fault_of_row(input, start, fault)
+    input.is_boundary(fault.at) and fault.row == 0 and @is_fault_of_row(input, first, fault)
   }
 
   claim every row: List<Text> {
     every end: Size {
-      if start < input.size and @is_row(input, start, end, row) {
+      if first < input.size and @is_row(input, first, end, row) {
         succeeds and result is some(found) and found.0 == row and found.1 == end
       }
     }
   }
 
-  if start == input.size { none } else { @read_row(input, start, 0) }
+  at = @pass_mark(input, start)
+  if at == input.size { none } else { @read_row(input, at, 0) }
+}
+
+// Returns where a row begins, if it's read from `at`.
+fn Rows.pass_mark(self, input: Str, at: Size) -> Size {
+  require input.is_boundary(at)
+
+  claim result == @row_start(input, at) and input.is_boundary(result)
+
+  if at == 0 and @finds_mark(input) { byte_order_mark.size } else { at }
+}
+
+// Whether the reader would skip the first character, if this text began its input.
+fn Rows.finds_mark(self, text: Str) -> Bool {
+  claim result == @is_marked(text)
+
+  @skips_byte_order_mark and text.starts_with(byte_order_mark)
 }
 
 fn Rows.read_row(self, input: Str, start: Size, index: Size) -> (List<Text>, Size) fails RowFault {
@@ -462,6 +489,7 @@ pub spec fn Rows.is_from(self, table: RowTable) -> Bool {
     and @ending == table.ending
     and @endings == endings_of(table)
     and @quoting == table.quoting
+    and @skips_byte_order_mark == table.skips_byte_order_mark
     and every char: Char { @needs_quotes.has(char) == needs_quotes(table, char) }
 }
 

@@ -3,6 +3,16 @@
 
 part of rows
 
+// Where a row begins, if it's read from `at`. That's after a byte order mark that's skipped.
+pub spec fn Rows.row_start(self, input: [u8], at: Int) -> Int {
+  if at == 0 and @is_marked(input) { 3 } else { at }
+}
+
+// The input begins with the three bytes of U+FEFF, and the table skips them.
+spec fn Rows.is_marked(self, input: [u8]) -> Bool {
+  @skips_byte_order_mark and input.starts_with([0xef, 0xbb, 0xbf])
+}
+
 // The input from `start` to `end` is these rows. None begins at the end of the input.
 pub spec fn Rows.are_rows(self, input: [u8], start: Int, end: Int, rows: [List<Text>]) -> Bool {
   decreases rows.size
@@ -64,7 +74,7 @@ pub spec fn Rows.is_first_fault(self, input: [u8], fault: RowFault) -> Bool {
   any start: Size {
     start < input.size
       and (any rows: List<List<Text>> {
-        rows.size == fault.row and @are_rows(input, 0, start, rows)
+        rows.size == fault.row and @are_rows(input, @row_start(input, 0), start, rows)
       })
       and @is_fault_of_row(input, start, fault)
   }
