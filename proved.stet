@@ -76,7 +76,7 @@ pub fn rows_round_trip(format: Rows, rows: [List<Text>]) -> Bool {
   claim succeeds and result
 
   text = format.write(rows) catch _ { return true }
-  proof lines_are_rows(format, text, 0, rows, 0)
+  proof lines_are_rows(format, text, format.row_start(text, 0), rows, 0)
   format.read(text) == rows
 }
 
@@ -89,7 +89,7 @@ pub fn row_ends_where_written(format: Rows, before: Str, row: [Text], after: Str
   format.append(edit text, row) catch _ { return text == before }
   end = text.size
   text.add(after)
-  proof line_is_row(format, text, before.size, row, 0)
+  proof line_is_row(format, text, format.row_start(text, before.size), row, 0, before.is_empty())
   format.read_at(text, before.size) is some((found, next)) and found == row and next == end
 }
 
@@ -101,8 +101,8 @@ pub fn presets_carry_any_rows(rows: [List<Text>]) -> Bool {
   tsv = Rows(presets.tsv_rows)
   as_csv = csv.write(rows)
   as_tsv = tsv.write(rows)
-  proof lines_are_rows(csv, as_csv, 0, rows, 0)
-  proof lines_are_rows(tsv, as_tsv, 0, rows, 0)
+  proof lines_are_rows(csv, as_csv, csv.row_start(as_csv, 0), rows, 0)
+  proof lines_are_rows(tsv, as_tsv, tsv.row_start(as_tsv, 0), rows, 0)
   csv.read(as_csv) == rows and tsv.read(as_tsv) == rows
 }
 

@@ -174,7 +174,7 @@ pub fn Rows.write(self, rows: [List<Text>]) -> Text fails Unwritable {
   claim never panics except ["deep recursion"]
   claim terminates
   claim if succeeds {
-    result == @lines_from(rows, 0) and every row in rows { row.size > 0 }
+    result == @as_input(@lines_from(rows, 0)) and every row in rows { row.size > 0 }
   }
 
   claim every table: RowTable {
@@ -194,17 +194,19 @@ pub fn Rows.write(self, rows: [List<Text>]) -> Text fails Unwritable {
   var out = ""
   for index, row in rows {
     if @obstacle_in(row) is some(reason) { fail Unwritable { row: index, reason } }
-    @write_row(edit out, row)
+    @write_row(edit out, row, index == 0)
   }
 
+  @protect_start(edit out)
   out
 }
 
-// Appends one row and its ending to `out`, or fails and leaves `out` as it was.
+// Appends one row and its ending to `out`, or fails and leaves `out` as it was. If `out` is
+// empty, the row is written as the first of an input.
 pub fn Rows.append(self, edit out: Text, row: [Text]) fails Unwritable {
   claim never panics except ["deep recursion"]
   claim terminates
-  claim if succeeds { out == old out + @line_from(row, 0) and row.size > 0 } else { out == old out }
+  claim if succeeds { out == @appended(old out, row) and row.size > 0 } else { out == old out }
   claim every table: RowTable {
     if @is_from(table) { succeeds == is_writable(table, row) }
   }
@@ -216,7 +218,16 @@ pub fn Rows.append(self, edit out: Text, row: [Text]) fails Unwritable {
   }
 
   if @obstacle_in(row) is some(reason) { fail Unwritable { row: 0, reason } }
-  @write_row(edit out, row)
+  is_first = out.is_empty()
+  @write_row(edit out, row, is_first)
+  if is_first { @protect_start(edit out) }
+}
+
+// Where quotes couldn't keep U+FEFF from byte 0, the reader is given another to skip.
+fn Rows.protect_start(self, edit text: Text) {
+  claim text == @as_input(old text)
+
+  if @finds_mark(text) { text.insert(0, byte_order_mark) }
 }
 
 fn Rows.obstacle_in(self, row: [Text]) -> Obstacle? {
@@ -237,25 +248,31 @@ fn Rows.obstacle_in(self, row: [Text]) -> Obstacle? {
   none
 }
 
-fn Rows.write_row(self, edit out: Text, row: [Text]) {
-  claim out == old out + @line_from(row, 0)
+fn Rows.write_row(self, edit out: Text, row: [Text], is_first: Bool) {
+  claim out == old out + @line_from(row, 0, is_first)
 
   for index, field in row {
-    invariant out + @line_from(row, index) == old out + @line_from(row, 0)
+    invariant out + @line_from(row, index, is_first) == old out + @line_from(row, 0, is_first)
 
-    if @goes_bare(field, row.size) { out.add(field) } else { @escaper.encode_into(edit out, field) }
+    if @goes_bare(field, row.size, is_first and index == 0) {
+      out.add(field)
+    } else {
+      @escaper.encode_into(edit out, field)
+    }
 
     if index + 1 < row.size { out.push_char(@separator) } else { out.add(@ending) }
   }
 }
 
-// A row of one empty field is quoted, since many readers skip an empty line.
-fn Rows.goes_bare(self, field: Str, field_count: Size) -> Bool {
-  claim result == @is_written_bare(field, field_count)
+// A row of one empty field is quoted, since many readers skip an empty line. So is the input's
+// first field, if its first character would be skipped as a byte order mark.
+fn Rows.goes_bare(self, field: Str, field_count: Size, is_first: Bool) -> Bool {
+  claim result == @is_written_bare(field, field_count, is_first)
 
   @quoting == :when_needed
     and @opener is not none
     and not (field_count == 1 and field.is_empty())
+    and not (is_first and @finds_mark(field))
     and @needs_quotes.find_or_end(field, 0) == field.size
 }
 

@@ -1,6 +1,6 @@
 // A table for rows may skip the U+FEFF that a spreadsheet puts first.
 
-import quoting { Escaper, Fault, Fence, RowFault, RowTable, Rows }
+import quoting { EscapeTable, Escaper, Fault, Fence, RowFault, RowTable, Rows }
 import quoting/presets
 import ./helpers { mark }
 
@@ -83,4 +83,62 @@ test "by default, the mark is part of the first field" {
 test "neither a quotation nor a fence skips the mark" {
   expect Escaper(presets.json).decode("{mark}\"a\"") fails Fault { at: 0, reason: :not_opened }
   expect Fence(presets.rust_raw).decode("{mark}r\"a\"") fails Fault { at: 0, reason: :not_opened }
+}
+
+// Writing at once and row by row both have to give `expected`, which has to read back.
+fn expect_written(table: RowTable, rows: [List<Text>], expected: Str) {
+  format = Rows(table)
+  var appended = ""
+  for row in rows { format.append(edit appended, row) }
+  expect format.write(rows) == expected
+  expect appended == expected
+  expect format.read(expected) == rows
+}
+
+test "a field that would be taken for the mark is quoted, and no other is" {
+  expect_written(
+    csv_rows,
+    [["{mark}a", "{mark}b"], ["{mark}c"]],
+    "\"{mark}a\",{mark}b\r\n{mark}c\r\n",
+  )
+  expect_written(csv_rows, [[mark]], "\"{mark}\"\r\n")
+  expect_written(csv_rows, [["a{mark}"]], "a{mark}\r\n")
+  expect_written(csv_rows, [["", mark]], ",{mark}\r\n")
+}
+
+test "with no quotes to use, an extra mark is written for the reader to skip" {
+  expect_written(tsv_rows, [["{mark}a", mark], [mark]], "{mark}{mark}a\t{mark}\n{mark}\n")
+  expect_written(tsv_rows, [["{mark}{mark}"]], "{mark}{mark}{mark}\n")
+}
+
+test "so it is where the table's own U+FEFF would come first" {
+  expect_written(RowTable { ..csv_rows, separator: '\u{feff}' }, [["", "a"]], "{mark}{mark}a\r\n")
+
+  fields = EscapeTable { ..presets.csv, open: mark }
+  expect_written(RowTable { ..csv_rows, fields }, [[","]], "{mark}{mark},\"\r\n")
+}
+
+test "a row may be appended to a mark of the caller's own" {
+  rows = Rows(each(csv_rows, tsv_rows))
+  row: List<Text> = [each("a", "{mark}a"), "b"]
+  var out: Text = mark
+  rows.append(edit out, row)
+  expect rows.read(out) == [row]
+}
+
+test "pieces of CSV that were written apart can be joined" {
+  csv = Rows(csv_rows)
+  expect csv.read(csv.write([["a"]]) + csv.write([["{mark}b"]])) == [["a"], ["{mark}b"]]
+}
+
+test "a failed append writes no mark" {
+  var out = ""
+  fields = EscapeTable { ..tsv_rows.fields, forbidden_texts: ["b"] }
+  expect Rows(RowTable { ..tsv_rows, fields }).append(edit out, [mark, "b"]) fails _
+  expect out == ""
+}
+
+test "by default, a first field that begins with U+FEFF is written like any other" {
+  expect_written(plain_rows, [["{mark}a"]], "{mark}a\r\n")
+  expect_written(RowTable { ..tsv_rows, skips_byte_order_mark: false }, [[mark]], "{mark}\n")
 }
