@@ -103,16 +103,18 @@ pub const rust_raw: FenceTable = FenceTable {
 }
 
 // Rows of CSV (RFC 4180), with quotes only where they're needed. LF alone is also read as an
-// ending.
+// ending, and a byte order mark is skipped.
 pub const csv_rows: RowTable = RowTable {
   fields: csv,
   separator: ',',
   ending: "\r\n",
   other_endings: ["\n"],
   quoting: :when_needed,
+  skips_byte_order_mark: true,
 }
 
-// Rows of tab-separated values, which have escapes and no quotes. CR LF is also read as an ending.
+// Rows of tab-separated values, which have escapes and no quotes. CR LF is also read as an ending,
+// and a byte order mark is skipped.
 pub const tsv_rows: RowTable = RowTable {
   fields: EscapeTable {
     escapes: [
@@ -125,4 +127,5 @@ pub const tsv_rows: RowTable = RowTable {
   separator: '\t',
   ending: "\n",
   other_endings: ["\r\n"],
+  skips_byte_order_mark: true,
 }

@@ -6,6 +6,7 @@ import quoting/presets
 
 const size = 8_000_000
 const time_limit = 60s
+const mark = "\u{feff}"
 
 fn repeated(part: Str) -> Text { part.repeat(size / part.size) }
 
@@ -45,6 +46,8 @@ fn awkward_rows_pass(name: Str, format: Rows) -> Bool {
   results = [
     round_trips("{name}, prose", format, List.filled(size / 50, prose)),
     round_trips("{name}, empty rows", format, List.filled(size / 4, [""])),
+    round_trips("{name}, rows of marks", format, List.filled(size / 8, [mark])),
+    round_trips("{name}, one field of marks", format, [[repeated(mark)]]),
     round_trips("{name}, one row of many fields", format, [List.filled(size / 2, "a")]),
     round_trips("{name}, one plain field", format, [[repeated("é")]]),
     round_trips("{name}, one field of structure", format, [[repeated("\"\\,\t\r\n§")]]),
@@ -84,6 +87,14 @@ fn malformed_rows_pass() -> Bool {
       "b",
       :trailing_text,
       field: size / 4,
+    ),
+    rejects(
+      "CSV, after a mark",
+      csv,
+      mark + repeated("a,b\n"),
+      "\r",
+      :unquoted('\r'),
+      row: size / 4,
     ),
     rejects("TSV, a late escape", tsv, repeated(`\t`), `\`, :bad_escape),
     rejects("TSV, endless CRs", tsv, "a", repeated("\r"), :unescaped('\r')),

@@ -1,11 +1,8 @@
 // A table for rows may skip the U+FEFF that a spreadsheet puts first.
 
 import quoting { EscapeTable, Escaper, Fault, Fence, RowFault, RowTable, Rows }
-import quoting/presets
+import quoting/presets { csv_rows, tsv_rows }
 import ./helpers { mark }
-
-const csv_rows = RowTable { ..presets.csv_rows, skips_byte_order_mark: true }
-const tsv_rows = RowTable { ..presets.tsv_rows, skips_byte_order_mark: true }
 
 // Like the CSV preset, but with the default for the mark.
 const plain_rows = RowTable {

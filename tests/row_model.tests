@@ -7,7 +7,7 @@ import quoting {
 }
 import quoting/presets
 import ./escape_model { first_pieces, has_first_digit, is_escaped, reason_for }
-import ./helpers { joinings, piped_rows }
+import ./helpers { joinings, mark, piped_rows }
 
 fn endings_of(table: RowTable) -> List<Text> { [table.ending] + table.other_endings }
 
@@ -47,14 +47,27 @@ fn needs_quotes(table: RowTable, char: Char) -> Bool {
     or table.fields.open.starts_with("{char}")
 }
 
-fn model_line(table: RowTable, escaper: Escaper, row: [Text]) -> Text {
+fn model_line(table: RowTable, escaper: Escaper, row: [Text], is_first: Bool) -> Text {
   may_be_bare = table.fields.open != "" and table.quoting == :when_needed and row != [""]
-  written = row.map(field => {
+  var written = row.map(field => {
     is_bare = may_be_bare and not field.char_list().any(char => needs_quotes(table, char))
     if is_bare { field } else { escaper.encode(field) }
   })
 
+  if is_first and is_skipped(table, row[0]) { written[0] = escaper.encode(row[0]) }
   written.join("{table.separator}") + table.ending
+}
+
+fn model_write(table: RowTable, rows: [List<Text>]) -> Text {
+  escaper = Escaper(table.fields)
+  var text = ""
+  for row in rows { text.add(model_line(table, escaper, row, text == "")) }
+  if is_skipped(table, text) { mark + text } else { text }
+}
+
+// The text begins with a mark that the table skips.
+fn is_skipped(table: RowTable, text: Str) -> Bool {
+  table.skips_byte_order_mark and text.starts_with(mark)
 }
 
 fn is_field_end(table: RowTable, rest: Str) -> Bool {
@@ -112,6 +125,7 @@ type Reading = rows(List<List<Text>>) | fault(RowFault)
 
 fn model_read(table: RowTable, input: Str) -> Reading {
   var rows = List<List<Text>>(), row = List<Text>(), at = 0
+  if is_skipped(table, input) { at = 3 }
   while at < input.size or not row.is_empty() {
     field = model_field(table, input, edit at) catch fault {
       return :fault(RowFault {
@@ -220,9 +234,8 @@ test "every small table writes rows as the model does, and they read back" {
   for safe in small_row_tables().filter(model_accepts) {
     for table in [safe, RowTable { ..safe, quoting: :always }] {
       rows = Rows(table)
-      escaper = Escaper(table.fields)
       written = rows.write(samples)
-      expect written == samples.map(row => model_line(table, escaper, row)).join("")
+      expect written == model_write(table, samples)
       expect rows.read(written) == samples
     }
   }
@@ -250,6 +263,73 @@ test "the presets read what the model does, on longer inputs" {
   for input in joinings(6, parts) { expect real_read(rows, input) == model_read(table, input) }
 }
 
+// U+FEFF is ordinary in some of these, and in others it's escaped, structural or a delimiter.
+fn tables_for_marks() -> List<RowTable> {
+  escapes = piped_rows.fields.escapes + [Escape { char: '\u{feff}', spelling: `\a` }]
+  led_by_mark: List<Escape> = [
+    Escape { char: '\u{feff}', spelling: "{mark}{mark}" },
+    Escape { char: '|', spelling: "{mark}a" },
+    Escape { char: '\n', spelling: "{mark}|" },
+  ]
+
+  var tables = List<RowTable>()
+  for fields in [
+    presets.csv,
+    EscapeTable { ..presets.csv, open: mark },
+    piped_rows.fields,
+    EscapeTable { escapes },
+    EscapeTable { escapes: led_by_mark },
+  ] {
+    for (separator, ending) in [('|', "\n"), ('\u{feff}', "\n"), ('|', mark)] {
+      table = RowTable { fields, separator, ending, quoting: :when_needed }
+      tables.extend([table, RowTable { ..table, skips_byte_order_mark: true }])
+    }
+  }
+
+  tables
+}
+
+test "with U+FEFF in any role, a table is refused, writes and reads as the model does" {
+  expect tables_for_marks().count(model_accepts) == 18
+  for table in tables_for_marks() {
+    if not model_accepts(table) {
+      expect Rows(table) fails _
+      continue
+    }
+
+    rows = Rows(table)
+    for input in joinings(4, [mark, "a", `"`, `\`, "|", "\n"]) {
+      expected = model_read(table, input)
+      expect real_read(rows, input) == expected
+      expect read_one_by_one(rows, input) == expected
+    }
+
+    for text in joinings(2, [mark, "a", "|"]) {
+      for row in [List.filled(1, text), List.filled(2, text)] {
+        var appended = ""
+        for _ in 0..2 { rows.append(edit appended, row) }
+        expect appended == model_write(table, [row, row])
+        expect rows.write([row, row]) == appended
+        expect rows.read(appended) == [row, row]
+      }
+    }
+  }
+}
+
+test "a file reads the same with the mark, except that its fault is three bytes later" {
+  (table, parts) = each(
+    (presets.csv_rows, [mark, "é", `"`, ",", "\r", "\n"]),
+    (presets.tsv_rows, [mark, "t", `\`, "\t", "\r", "\n"]),
+  )
+  rows = Rows(table)
+  for file in joinings(5, parts).filter(file => not file.starts_with(mark)) {
+    expect real_read(rows, mark + file) == match real_read(rows, file) {
+      :rows(found) => Reading.rows(found)
+      :fault(fault) => Reading.fault(RowFault { ..fault, at: fault.at + 3 })
+    }
+  }
+}
+
 test "any rows come back, however they were written" (samples: List<List<Text>>) {
   rows = Rows(each(presets.csv_rows, presets.tsv_rows, piped_rows))
   var appended = "", written = List<List<Text>>()
@@ -274,4 +354,11 @@ test "CSV rows agree with the csv library, both ways" {
   for row in samples { writer.write_row(row) }
   expect rows.read(writer.take_text()) == samples
   expect csv.rows(rows.write(samples), ',') == samples
+}
+
+test "so do they about the mark, which that library skips too" {
+  rows = Rows(presets.csv_rows)
+  file = mark + each("id,name\r\n", "\"id\",\"name\"\n", "a\n{mark}b")
+  expect rows.read(file) == csv.rows(file, ',')
+  expect csv.rows(rows.write([["{mark}a", mark]]), ',') == [["{mark}a", mark]]
 }
