@@ -1,9 +1,9 @@
 // The package's promises, each stated of the real calls. This file is only here for its proofs.
 
 import ./presets
-import ./quoting { EscapeTable, Escaper, Fence, Rows }
+import ./quoting { EscapeTable, Escaper, Fence, RowTable, Rows }
 import ./src/escaper { byte_stays_out, plain_output_is_the_text }
-import ./src/rows { line_is_row, lines_are_rows }
+import ./src/rows { line_is_row, lines_are_rows, rows_move }
 import ./src/rules/tables { runs_into_escape }
 
 // Any text comes back from any table that was accepted.
@@ -104,6 +104,26 @@ pub fn presets_carry_any_rows(rows: [List<Text>]) -> Bool {
   proof lines_are_rows(csv, as_csv, csv.row_start(as_csv, 0), rows, 0)
   proof lines_are_rows(tsv, as_tsv, tsv.row_start(as_tsv, 0), rows, 0)
   csv.read(as_csv) == rows and tsv.read(as_tsv) == rows
+}
+
+// A file gives the same rows with a byte order mark as without, or else it fails both ways. One
+// that begins with U+FEFF has its mark already.
+pub fn mark_changes_no_rows(table: RowTable, file: Str) -> Bool {
+  require table.skips_byte_order_mark, not file.starts_with("\u{feff}")
+
+  claim never panics except ["deep recursion"]
+  claim result
+
+  format = Rows(table) catch _ { return true }
+  marked = "\u{feff}" + file
+  rows = format.read(file) catch _ {
+    found = format.read(marked) catch _ { return true }
+    proof rows_move(format, marked, file, 3, -3, found)
+    return false
+  }
+
+  proof rows_move(format, file, marked, 0, 3, rows)
+  (format.read(marked) == rows) catch _ { false }
 }
 
 // The rest are about the harm that the presets' restrictions are there to prevent. Each is in terms

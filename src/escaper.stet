@@ -1,13 +1,13 @@
 // Derives an encoder and a decoder from a table of escapes.
 
-part rules/escaper, proofs/escaper, proofs/faults
+part rules/escaper, proofs/escaper, proofs/faults, proofs/moved_quotations
 
 import ./char_set { CharRange, CharSet, char_at, char_in }
 import ./fault { Fault, Reason, expect_end, is_wrong_opening, pass_opening }
 import ./forbidden { Forbidden, Restriction, Unencodable }
 import ./numerals { Numerals }
-import ./numeric { Numeric, NumericEscape, bytes_of, number_begins, spelled_in_place }
-import ./proofs/bytes { parts_appear }
+import ./numeric { Numeric, NumericEscape, bytes_of, number_begins, numbers_move, spelled_in_place }
+import ./proofs/bytes { is_moved, part_moves, parts_appear }
 import ./refusal { Refusal }
 import ./rules/restrictions { comes_first, forbids }
 import ./rules/tables {

@@ -1,14 +1,15 @@
 // Writes and reads rows of fields, from a table that says how they're quoted and kept apart.
 
-part rules/writing, rules/reading, proofs/rows, proofs/written_rows
+part rules/writing, rules/reading, proofs/rows, proofs/written_rows, proofs/moved_rows
 
 import ./char_set { CharSet, char_at, char_in }
 import ./escaper {
-  EscapeTable, Escaper, body_is_content, encoding_is_quotation, is_carried, is_first_ruled_out,
+  EscapeTable, Escaper, body_is_content, content_moves, encoding_is_quotation, is_carried,
+  is_first_ruled_out, quotation_moves,
 }
 import ./fault { Fault }
 import ./numeric { bytes_of }
-import ./proofs/bytes { parts_appear }
+import ./proofs/bytes { is_moved, part_moves, parts_appear }
 import ./refusal { Refusal }
 import ./row_failures { Obstacle, RowFault, Unwritable }
 import ./rules/tables {

@@ -53,3 +53,21 @@ pub proof fn spelling_begins(numerals: Numerals, input: [u8], at: Size, number: 
 
   spelling_is_laid_out(numerals, input, at, number)
 }
+
+pub proof fn number_moves(
+  numerals: Numerals,
+  input: [u8],
+  other: [u8],
+  at: Int,
+  shift: Int,
+  end: Int,
+  number: Int,
+) {
+  require is_moved(input, other, at, shift), numerals.spells(input, at, end, number)
+
+  claim at < end <= input.size and numerals.spells(other, at + shift, end + shift, number)
+
+  start = at + numerals.prefix.size
+  stop = end - numerals.suffix.size
+  prove input[start..stop] == other[start + shift..stop + shift]
+}

@@ -134,3 +134,60 @@ proof fn bytes_in_place(
     bytes_in_place(numeric, input, part, at, next, bytes[1..])
   }
 }
+
+pub proof fn numbers_move(
+  numeric: Numeric,
+  input: [u8],
+  other: [u8],
+  at: Int,
+  shift: Int,
+  end: Int,
+  char: Char,
+) {
+  require is_moved(input, other, at, shift), numeric.spells(input, at, end, char)
+
+  claim numeric.spells(other, at + shift, end + shift, char)
+
+  point = Int(char)
+  if numeric.unit == :utf16 and point >= 0x1_0000 {
+    prove every next: Size {
+      if numeric.numerals.spells(input, at, next, high_of(point))
+          and numeric.numerals.spells(input, next, end, low_of(point)) {
+        numeric.spells(other, at + shift, end + shift, char)
+      }
+    } by {
+      number_moves(numeric.numerals, input, other, at, shift, next, high_of(point))
+      number_moves(numeric.numerals, input, other, next, shift, end, low_of(point))
+    }
+  } else if numeric.unit == :utf8 and point >= 0x80 {
+    bytes_move(numeric, input, other, at, shift, end, bytes_of(char))
+  } else {
+    number_moves(numeric.numerals, input, other, at, shift, end, point)
+  }
+}
+
+proof fn bytes_move(
+  numeric: Numeric,
+  input: [u8],
+  other: [u8],
+  at: Int,
+  shift: Int,
+  end: Int,
+  bytes: [u8],
+) {
+  require is_moved(input, other, at, shift), numeric.spells_bytes(input, at, end, bytes)
+  decreases bytes.size
+
+  claim numeric.spells_bytes(other, at + shift, end + shift, bytes)
+
+  if bytes.size == 0 { return }
+  prove every next: Size {
+    if numeric.numerals.spells(input, at, next, bytes[0])
+        and numeric.spells_bytes(input, next, end, bytes[1..]) {
+      numeric.spells_bytes(other, at + shift, end + shift, bytes)
+    }
+  } by {
+    number_moves(numeric.numerals, input, other, at, shift, next, bytes[0])
+    bytes_move(numeric, input, other, next, shift, end, bytes[1..])
+  }
+}
