@@ -9,7 +9,7 @@ import ./escaper {
 }
 import ./fault { Fault }
 import ./numeric { bytes_of }
-import ./proofs/bytes { is_moved, part_moves, parts_appear }
+import ./proofs/bytes { is_moved, parts_appear }
 import ./refusal { Refusal }
 import ./row_failures { Obstacle, RowFault, Unwritable }
 import ./rules/tables {
@@ -295,7 +295,7 @@ pub fn Rows.read(self, input: Str) -> List<List<Text>> fails RowFault {
   var rows = List<List<Text>>(), at = @pass_mark(input, 0)
   while at < input.size {
     decreases input.size - at
-    invariant @are_rows(input, first, at, rows)
+    invariant @are_rows(input, first, at, rows)  // All between any mark and here has been read.
     invariant every whole: List<List<Text>> {
       if @are_rows(input, first, input.size, whole) {
         rows.is_prefix_of(whole) and @are_rows(input, at, input.size, whole[rows.size..])

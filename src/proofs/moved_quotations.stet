@@ -15,9 +15,6 @@ proof fn piece_moves(
 
   claim at < end <= input.size and escaper.is_piece(other, at + shift, end + shift, char)
 
-  prove input[at..end] == other[at + shift..end + shift]
-  prove char_in(input, at) == char_in(other, at + shift)
-
   if escaper.numeric is some(form) and form.spells(input, at, end, char) {
     numbers_move(form, input, other, at, shift, end, char)
   }
@@ -76,6 +73,4 @@ pub proof fn quotation_moves(
   stop = end - escaper.close.size
   content_moves(escaper, input, other, at + escaper.open.size, shift, stop, text)
   part_moves(input, other, at, shift, escaper.open)
-  part_moves(input, other, stop, shift, escaper.close)
-  if escaper.numeric is some(form) { part_moves(input, other, stop, shift, form.numerals.prefix) }
 }

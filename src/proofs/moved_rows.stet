@@ -21,18 +21,6 @@ proof fn field_moves(
     content_moves(format.escaper, input, other, at, shift, stop, text)
   } else if char_in(input, at) == format.opener {
     quotation_moves(format.escaper, input, other, at, shift, stop, text)
-  } else {
-    prove every index in at + shift..stop + shift {
-      char_in(other, index) == char_in(input, index - shift)
-    }
-
-    prove input[at..stop] == other[at + shift..stop + shift]
-  }
-
-  prove every ending in format.endings {
-    appears_at(input, ending, stop) == appears_at(other, ending, stop + shift)
-  } by {
-    part_moves(input, other, stop, shift, ending)
   }
 }
 

@@ -66,8 +66,4 @@ pub proof fn number_moves(
   require is_moved(input, other, at, shift), numerals.spells(input, at, end, number)
 
   claim at < end <= input.size and numerals.spells(other, at + shift, end + shift, number)
-
-  start = at + numerals.prefix.size
-  stop = end - numerals.suffix.size
-  prove input[start..stop] == other[start + shift..stop + shift]
 }

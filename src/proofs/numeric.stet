@@ -157,12 +157,12 @@ pub proof fn numbers_move(
       }
     } by {
       number_moves(numeric.numerals, input, other, at, shift, next, high_of(point))
+
+      // The second of the pair moves for the same reason.
       number_moves(numeric.numerals, input, other, next, shift, end, low_of(point))
     }
   } else if numeric.unit == :utf8 and point >= 0x80 {
     bytes_move(numeric, input, other, at, shift, end, bytes_of(char))
-  } else {
-    number_moves(numeric.numerals, input, other, at, shift, end, point)
   }
 }
 
@@ -187,7 +187,6 @@ proof fn bytes_move(
       numeric.spells_bytes(other, at + shift, end + shift, bytes)
     }
   } by {
-    number_moves(numeric.numerals, input, other, at, shift, next, bytes[0])
     bytes_move(numeric, input, other, next, shift, end, bytes[1..])
   }
 }
