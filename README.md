@@ -161,10 +161,11 @@ fn main() {
 | `ending` | The text that's written after every row. |
 | `other_endings` | More endings, which are read but never written. |
 | `quoting` | `:always` (the default) or `:when_needed`. Both read alike. |
+| `skips_byte_order_mark` | Whether one U+FEFF at byte 0 of the input is skipped. It's off by default. |
 
 `csv_rows` has commas, CR LF and quotes when needed, and also reads LF. `tsv_rows` has tabs, LF, no
-quotes and the escapes `\\`, `\t`, `\n` and `\r`, and also reads CR LF. Neither stops a spreadsheet
-from running a field that begins with `=` as a formula.
+quotes and the escapes `\\`, `\t`, `\n` and `\r`, and also reads CR LF. Both skip a byte order mark.
+Neither stops a spreadsheet from running a field that begins with `=` as a formula.
 
 | Call | What it does |
 |-|-|
@@ -176,7 +177,8 @@ from running a field that begins with `=` as a formula.
 The separator and every character of every ending are *structural*. A character *needs quotes* if
 it's structural, is escaped, or is the opening delimiter's first. With delimiters and
 `:when_needed`, a field is written bare, as just its text, unless it holds such a character, or is
-empty and alone in its row. Every other field is written as its table encodes it.
+empty and alone in its row. Every other field is written as its table encodes it. A byte order mark
+adds one case, which is described below.
 
 With delimiters, a field that begins with the opening one's first character is read as a quotation,
 and anything after it but a separator, an ending or the input's end is `:trailing_text`. Any other
@@ -188,6 +190,15 @@ reason is `:no_fields`, or `:ruled_out(field, why)` with the `Unencodable` that 
 gives for that field. Reading fails with a `RowFault { at, reason, row, field }`, where `at` counts
 bytes from the start of the whole input. Rows and fields count from 0 in each call, and both
 failures can be printed.
+
+A spreadsheet that saves "CSV UTF-8" puts a *byte order mark*, U+FEFF, first. If the table skips it,
+so do `read`, and `read_at` from position 0. Then an input that's only the mark has no rows, and
+positions still count its three bytes. Anywhere else, U+FEFF is an ordinary character.
+
+Such a table writes no mark, unless your own U+FEFF would be taken for one. The first field of the
+first row is quoted if it begins with U+FEFF. If the text would still begin with one, as in TSV, a
+mark goes before it for the reader to skip. `append` does the same if `out` is empty. So if you
+write TSV in pieces to join later, turn `skips_byte_order_mark` off for all but the first.
 
 A table is refused if:
 - its escape table is refused, or has just one delimiter
@@ -231,12 +242,16 @@ Otherwise the fault is on a character boundary, has the right reason, and is the
 **Rows,** for every table that's accepted:
 - Any rows that are written read back as the same rows and fields. `read_at` reads an appended row
   back and stops where it ended, whatever is before or after it (proved.stet).
-- The text has just the quotes, separators and endings that are described above. Writing fails just
-  if a row has no fields or a field is ruled out, and names the first. A failed append changes
-  nothing (src/rules/writing.stet). The two presets write any rows that have fields.
+- The text has just the quotes, separators, endings and byte order mark that are described above.
+  Writing fails just if a row has no fields or a field is ruled out, and names the first. A failed
+  append changes nothing (src/rules/writing.stet). The two presets write any rows that have fields.
 - `read` and `read_at` come to an end and never panic, on any input. They accept just the rows that
   the table describes. Otherwise as many whole rows and fields come first as the fault says, and the
   next field is well formed up to the fault and can't go on or end there (src/rules/reading.stet).
+  They skip a byte order mark just where that's described above, and every position is a byte of the
+  whole input.
+- If the table skips the mark, and a file doesn't begin with U+FEFF, `read` gives the same rows with
+  a mark before it as without, or else fails both ways (proved.stet).
 
 **Any table and any text.** Checking a table, encoding, checked or not, and writing rows come to an
 end and never panic, provided that there's stack for a numeric escape. That takes one call for each
@@ -252,6 +267,8 @@ the input.
   libraries, and Markdown with a model of CommonMark. TSV, the shell and Rust only have examples.
 - the radix and the case of each kind of `digits`, which the claims share with the code
 - that the presets forbid no more than is listed above
+- that both presets for rows skip the byte order mark, and that a malformed file has the same fault
+  with the mark as without, three bytes later
 - the wording of each message
 - that encoding, checked or not, and decoding take linear time, on awkward texts and malformed
   inputs of about 8 MB (test/large.stet), and that writing and reading rows do, all at once or row
