@@ -174,6 +174,9 @@ Neither stops a spreadsheet from running a field that begins with `=` as a formu
 | `read(input)` | Returns all the rows. The last ending may be missing, and an empty line is a row of one empty field. |
 | `read_at(input, start)` | Returns `(fields, next)` for one row, or none at the input's end. `start` has to be a character boundary. |
 
+**`append` doesn't add an ending that `out` lacks.** So if you add to a file whose last ending is
+missing, add that first. Otherwise the new row silently runs into the last one.
+
 The separator and every character of every ending are *structural*. A character *needs quotes* if
 it's structural, is escaped, or is the opening delimiter's first. With delimiters and
 `:when_needed`, a field is written bare, as just its text, unless it holds such a character, or is
@@ -232,24 +235,26 @@ and the refusal names one that it has.
 **Any input,** well formed or not (the rest of src/rules/). `decode` and `decode_at` come to an end
 and never panic. They accept just the quotations that the table describes, and return their content.
 Otherwise the fault is on a character boundary, has the right reason, and is the first:
-- If the input doesn't open, it's at the first character that no opening has there.
-- For an Escaper, all before it is plain text and whole escapes, and neither those nor the closing
-  delimiter can be read there. A number's prefix and a digit are never read as that delimiter, even
-  if they begin with it and the number is malformed.
+- If the opening delimiter or fence is wrong, it's at the first character that doesn't fit.
+- For an Escaper, it's at the first place that isn't plain text, a whole escape or the closing
+  delimiter. A number's prefix followed by a digit always counts as an escape, good or bad, even if
+  it begins with that delimiter.
 - For a fence that opens, it's at the end of an input that has no closing fence.
 - Trailing text is reported where a whole quotation ends.
 
 **Rows,** for every table that's accepted:
-- Any rows that are written read back as the same rows and fields. `read_at` reads an appended row
-  back and stops where it ended, whatever is before or after it (proved.stet).
+- What one call of `write` returns reads back as the same rows and fields (proved.stet).
+- If `read_at` starts where a row was appended, it gives that row back and stops where it ended.
+  That doesn't cover reading the whole text, which can go wrong if you append after a missing
+  ending, or join pieces of TSV, as described above.
 - The text has just the quotes, separators, endings and byte order mark that are described above.
   Writing fails just if a row has no fields or a field is ruled out, and names the first. A failed
   append changes nothing (src/rules/writing.stet). The two presets write any rows that have fields.
 - `read` and `read_at` come to an end and never panic, on any input. They accept just the rows that
-  the table describes. Otherwise as many whole rows and fields come first as the fault says, and the
-  next field is well formed up to the fault and can't go on or end there (src/rules/reading.stet).
-  They skip a byte order mark just where that's described above, and every position is a byte of the
-  whole input.
+  the table describes. Otherwise they report the first fault, with the right reason, row and field
+  (src/rules/reading.stet).
+- They skip a byte order mark just where that's described above, and every position counts from the
+  start of the whole input.
 - If the table skips the mark, and a file doesn't begin with U+FEFF, `read` gives the same rows with
   a mark before it as without, or else fails both ways (proved.stet).
 
@@ -265,6 +270,9 @@ the input.
 - that the presets match their formats. The proofs are about this package's decoder, and another
   program's may differ, as listed above. The tests compare JSON, URLs and CSV rows with Stet's
   libraries, and Markdown with a model of CommonMark. TSV, the shell and Rust only have examples.
+  By default, Rust also rejects a character that changes the direction of text, such as U+202E,
+  which `rust_raw` lets through.
+- that `markdown_block` refuses a language that holds a line feed
 - the radix and the case of each kind of `digits`, which the claims share with the code
 - that the presets forbid no more than is listed above
 - that both presets for rows skip the byte order mark, and that a malformed file has the same fault
