@@ -2,6 +2,7 @@
 
 import quoting { Rows }
 import quoting/presets { csv_rows, tsv_rows }
+import ./helpers { joinings, mark }
 
 test "a row begins after the ending that the text lacked" {
   csv = Rows(csv_rows)
@@ -22,4 +23,18 @@ test "an empty last field stays empty" {
   var out = "a\t"
   Rows(tsv_rows).append(edit out, ["c"])
   expect out == "a\t\nc\n"
+}
+
+test "with a preset, any text that reads as rows then reads as those and the appended one" {
+  table = each(csv_rows, tsv_rows)
+  format = Rows(table)
+  samples: List<List<Text>> = [["n"], [""], ["", ""], [mark], ["\"\r", "\n"]]
+  for text in joinings(5, [mark, "n", `"`, `\`, "{table.separator}", "\r", "\n"]) {
+    rows = format.read(text) catch _ { continue }
+    for row in samples {
+      var out = copy text
+      format.append(edit out, row)
+      expect format.read(out) == rows + [row]
+    }
+  }
 }
