@@ -25,6 +25,9 @@
 11. With a table that skips the byte order mark, a spreadsheet's file reads as the same rows,
     whether or not it was saved with the mark. Just one U+FEFF is skipped, and only at byte 0.
 12. A position that I'm told is the true byte in my input, so it counts a mark that was skipped.
+13. With any preset for rows, if my text reads as some rows and I append one, it then reads as those
+    rows followed by mine.
+14. With any table, an appended row reads back from where it begins.
 
 ## Other rules that a user would notice
 - The decoder rejects a character that the table escapes if it appears raw. It accepts a numeric
@@ -46,7 +49,8 @@
 - An escape that's repeated exactly is accepted.
 - A fence's mark and padding are ASCII. Everything else in a table may be any text.
 - Content that a fence decodes is a slice of the input, and isn't copied.
-- Appending a row takes no notice of what my text ends with, so it doesn't add a missing ending.
+- If my text ends with just part of an ending, appending adds the whole written one. So a last CR is
+  still a fault in CSV, but with `tsv_rows` the added LF makes it an ending.
 - A row that's appended to an empty text is taken to begin the input, and no other is. So a piece of
   TSV that's written on its own may get the extra mark, which isn't skipped in the middle of a file.
 - A table that skips the byte order mark may still use U+FEFF as its separator, or in an ending, a

@@ -174,8 +174,11 @@ Neither stops a spreadsheet from running a field that begins with `=` as a formu
 | `read(input)` | Returns all the rows. The last ending may be missing, and an empty line is a row of one empty field. |
 | `read_at(input, start)` | Returns `(fields, next)` for one row, or none at the input's end. `start` has to be a character boundary. |
 
-**`append` doesn't add an ending that `out` lacks.** So if you add to a file whose last ending is
-missing, add that first. Otherwise the new row silently runs into the last one.
+If `out` doesn't end with one of the table's endings, written or only read, `append` first adds the
+written one, and your row begins after that. It adds none to an empty text, or to one that's only a
+byte order mark that the table skips. **Only the end of `out` is looked at.** So this doesn't mend a
+malformed text, or notice a last field whose own escape or closing delimiter ends like an ending.
+No preset has such an escape or delimiter.
 
 The separator and every character of every ending are *structural*. A character *needs quotes* if
 it's structural, is escaped, or is the opening delimiter's first. With delimiters and
@@ -244,9 +247,9 @@ Otherwise the fault is on a character boundary, has the right reason, and is the
 
 **Rows,** for every table that's accepted:
 - What one call of `write` returns reads back as the same rows and fields (proved.stet).
-- If `read_at` starts where a row was appended, it gives that row back and stops where it ended.
-  That doesn't cover reading the whole text, which can go wrong if you append after a missing
-  ending, or join pieces of TSV, as described above.
+- If `read_at` starts where an appended row begins, it gives that row back and stops where it ended.
+  That doesn't cover reading the whole text, given the limits above on appending and on joining
+  pieces of TSV.
 - The text has just the quotes, separators, endings and byte order mark that are described above.
   Writing fails just if a row has no fields or a field is ruled out, and names the first. A failed
   append changes nothing (src/rules/writing.stet). The two presets write any rows that have fields.

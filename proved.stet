@@ -80,8 +80,17 @@ pub fn rows_round_trip(format: Rows, rows: [List<Text>]) -> Bool {
   format.read(text) == rows
 }
 
-// The reader stops exactly where the writer did, whatever is in the row or around it.
-pub fn row_ends_where_written(format: Rows, before: Str, row: [Text], after: Str) -> Bool {
+// From where an appended row begins, the reader finds that row and stops exactly where the writer
+// did, whatever is in the row or around it.
+pub fn row_ends_where_written(
+  format: Rows,
+  before: Str,
+  start: Size,
+  row: [Text],
+  after: Str,
+) -> Bool {
+  proved require start == format.with_last_ending(before).size
+
   claim never panics except ["deep recursion"]
   claim succeeds and result
 
@@ -89,8 +98,8 @@ pub fn row_ends_where_written(format: Rows, before: Str, row: [Text], after: Str
   format.append(edit text, row) catch _ { return text == before }
   end = text.size
   text.add(after)
-  proof line_is_row(format, text, format.row_start(text, before.size), row, 0, before.is_empty())
-  format.read_at(text, before.size) is some((found, next)) and found == row and next == end
+  proof line_is_row(format, text, format.row_start(text, start), row, 0, before.is_empty())
+  format.read_at(text, start) is some((found, next)) and found == row and next == end
 }
 
 // The presets are accepted, and carry any rows that have fields.

@@ -203,7 +203,8 @@ pub fn Rows.write(self, rows: [List<Text>]) -> Text fails Unwritable {
 }
 
 // Appends one row and its ending to `out`, or fails and leaves `out` as it was. If `out` is
-// empty, the row is written as the first of an input.
+// empty, the row is written as the first of an input. If `out` lacks its last ending, that's added
+// first. Only the end of `out` is looked at, so one that's malformed isn't noticed.
 pub fn Rows.append(self, edit out: Text, row: [Text]) fails Unwritable {
   claim never panics except ["deep recursion"]
   claim terminates
@@ -220,8 +221,14 @@ pub fn Rows.append(self, edit out: Text, row: [Text]) fails Unwritable {
 
   if @obstacle_in(row) is some(reason) { fail Unwritable { row: 0, reason } }
   is_first = out.is_empty()
+  if @lacks_ending(out) { out.add(@ending) }
   @write_row(edit out, row, is_first)
   if is_first { @protect_start(edit out) }
+}
+
+// Whether the text has a last row that another would run into.
+fn Rows.lacks_ending(self, text: Str) -> Bool {
+  @pass_mark(text, 0) < text.size and not @endings.any(ending => text.ends_with(ending))
 }
 
 // Where quotes couldn't keep U+FEFF from byte 0, the reader is given another to skip.

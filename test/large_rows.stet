@@ -36,6 +36,18 @@ fn round_trips_row_by_row(format: Rows, rows: [List<Text>]) -> Bool {
   format.read_at(text, at) is none
 }
 
+// Nor may finding that the last ending is missing.
+fn appends_after_missing_endings(format: Rows) -> Bool {
+  var text = "", count = 0
+  while text.size < size {
+    text.add("a")
+    format.append(edit text, ["b"])
+    count += 2
+  }
+
+  format.read(text).size == count
+}
+
 fn round_trips(name: Str, format: Rows, rows: [List<Text>]) -> Bool {
   timed(name, () => (format.read(format.write(rows)) == rows) catch _ { false })
     and timed("{name}, row by row", () => round_trips_row_by_row(format, rows) catch _ { false })
@@ -51,6 +63,7 @@ fn awkward_rows_pass(name: Str, format: Rows) -> Bool {
     round_trips("{name}, one row of many fields", format, [List.filled(size / 2, "a")]),
     round_trips("{name}, one plain field", format, [[repeated("é")]]),
     round_trips("{name}, one field of structure", format, [[repeated("\"\\,\t\r\n§")]]),
+    timed("{name}, missing endings", () => appends_after_missing_endings(format) catch _ { false }),
   ]
 
   results.all(passed => passed)

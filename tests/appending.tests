@@ -1,6 +1,6 @@
 // A row that's appended is a row of its own, even if the text's last ending was missing.
 
-import quoting { Rows }
+import quoting { Escape, EscapeTable, RowFault, RowTable, Rows, Unwritable }
 import quoting/presets { csv_rows, tsv_rows }
 import ./helpers { joinings, mark }
 
@@ -23,6 +23,52 @@ test "an empty last field stays empty" {
   var out = "a\t"
   Rows(tsv_rows).append(edit out, ["c"])
   expect out == "a\t\nc\n"
+}
+
+test "no ending is added to a text that has one, or has no rows" {
+  before = each("", "a\n", "a\r\n", mark)
+  var out: Text = before
+  Rows(csv_rows).append(edit out, ["b"])
+  expect out == "{before}b\r\n"
+}
+
+test "a mark that isn't skipped is a row, and gets its ending" {
+  (table, before) = each(
+    (RowTable { ..csv_rows, skips_byte_order_mark: false }, mark.repeat(1)),
+    (csv_rows, mark.repeat(2)),
+  )
+  var out = copy before
+  Rows(table).append(edit out, ["b"])
+  expect out == "{before}\r\nb\r\n"
+}
+
+test "a failed append adds no ending" {
+  var out = "a"
+  expect Rows(csv_rows).append(edit out, []) fails Unwritable { row: 0, reason: :no_fields }
+  expect out == "a"
+}
+
+test "appending doesn't mend a malformed text" {
+  csv = Rows(csv_rows)
+  var out = "\"a\n"
+  csv.append(edit out, ["b"])
+  expect out == "\"a\nb\r\n"
+  expect csv.read(out) fails RowFault { at: 6, reason: :not_closed, row: 0, field: 0 }
+}
+
+test "nor does it notice an escape or a closing delimiter that ends like an ending" {
+  (fields, before) = each(
+    (
+      EscapeTable { ..tsv_rows.fields, aliases: [Escape { char: '\n', spelling: "\\\n" }] },
+      "a\\\n",
+    ),
+    (EscapeTable { ..presets.csv, close: "\"\n" }, "\"a\"\n"),
+  )
+  format = Rows(RowTable { ..tsv_rows, fields })
+  expect format.read(before).size == 1
+  var out: Text = before
+  format.append(edit out, ["b"])
+  expect out == before + format.write([["b"]])
 }
 
 test "with a preset, any text that reads as rows then reads as those and the appended one" {

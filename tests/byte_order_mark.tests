@@ -105,6 +105,7 @@ test "a field that would be taken for the mark is quoted, and no other is" {
 
 test "with no quotes to use, an extra mark is written for the reader to skip" {
   expect_written(tsv_rows, [["{mark}a", mark], [mark]], "{mark}{mark}a\t{mark}\n{mark}\n")
+  expect_written(tsv_rows, [["{mark}b"]], "{mark}{mark}b\n")
   expect_written(tsv_rows, [["{mark}{mark}"]], "{mark}{mark}{mark}\n")
 }
 

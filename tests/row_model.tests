@@ -65,6 +65,12 @@ fn model_write(table: RowTable, rows: [List<Text>]) -> Text {
   if is_skipped(table, text) { mark + text } else { text }
 }
 
+// All that comes before a row that's appended to this text.
+fn model_lead_in(table: RowTable, text: Str) -> Text {
+  if text == "" or text == mark and table.skips_byte_order_mark { return text }
+  if endings_of(table).any(ending => text.ends_with(ending)) { text } else { text + table.ending }
+}
+
 // The text begins with a mark that the table skips.
 fn is_skipped(table: RowTable, text: Str) -> Bool {
   table.skips_byte_order_mark and text.starts_with(mark)
@@ -311,6 +317,29 @@ test "with U+FEFF in any role, a table is refused, writes and reads as the model
         expect appended == model_write(table, [row, row])
         expect rows.write([row, row]) == appended
         expect rows.read(appended) == [row, row]
+      }
+    }
+  }
+}
+
+test "every small table appends to any text as the model does, and the row reads back" {
+  (tables, texts) = each(
+    (small_row_tables(), joinings(3, alphabet)),
+    (tables_for_marks(), joinings(3, [mark, "a", `"`, `\`, "|", "\n"])),
+  )
+  samples: List<List<Text>> = [[""], [mark], ["aé", "b"]]
+  for table in tables.filter(model_accepts) {
+    rows = Rows(table)
+    for row in samples {
+      line = model_line(table, Escaper(table.fields), row, false)
+      for text in texts {
+        lead_in = model_lead_in(table, text)
+        var out = copy text
+        rows.append(edit out, row)
+        expect out == if text == "" { model_write(table, [row]) } else { lead_in + line }
+        expect rows.read_at(out, lead_in.size) is some((found, end))
+          and found == row
+          and end == out.size
       }
     }
   }

@@ -38,7 +38,7 @@ test "with no delimiters, fields are escaped, whichever the quoting" {
 test "a row is appended to whatever is there" {
   var out = "keep"
   Rows(csv_rows).append(edit out, ["a", ","])
-  expect out == "keepa,\",\"\r\n"
+  expect out == "keep\r\na,\",\"\r\n"
 }
 
 const nul_at_1 = Unencodable { at: 1, reason: :forbidden_char('\u{0}') }

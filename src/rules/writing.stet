@@ -11,7 +11,13 @@ pub spec fn Rows.as_input(self, lines: [u8]) -> [u8] {
 // What a text becomes when a row is appended to it.
 pub spec fn Rows.appended(self, before: [u8], row: [Text]) -> [u8] {
   if before.size == 0 { return @as_input(@line_from(row, 0, true)) }
-  before + @line_from(row, 0, false)
+  @with_last_ending(before) + @line_from(row, 0, false)
+}
+
+// All that comes before a row that's appended to this text.
+pub spec fn Rows.with_last_ending(self, text: [u8]) -> [u8] {
+  if text.size == 0 or @skips_byte_order_mark and text == [0xef, 0xbb, 0xbf] { return text }
+  if (any ending in @endings { text.ends_with(ending) }) { text } else { text + @ending.bytes }
 }
 
 // What's written for the rows from `index` on.
