@@ -83,3 +83,7 @@ test "with no delimiters, no structural character may begin an escape" {
   expect Rows(query) succeeds
   expect Rows(RowTable { ..query, ending: "&%" }) fails :structural_begins_escape('%')
 }
+
+test "words for the shell can't be quoted only when needed" {
+  expect Rows(RowTable { ..shell_rows, quoting: :when_needed }) fails _
+}

@@ -18,6 +18,12 @@ test "with quoting always, every field has quotes" {
   expect Rows(shell_rows).write([["echo", "it's"]]) == `'echo' 'it'\''s'` + "\n"
 }
 
+test "a shell is given nothing to expand or drop, though bare words are still read" {
+  rows = Rows(shell_rows)
+  expect rows.write([["echo", "$((6*7))", "", "b"]]) == "'echo' '$((6*7))' '' 'b'\n"
+  expect rows.read("echo 'a b'") == [["echo", "a b"]]
+}
+
 test "it's the table's own separator that needs quotes" {
   expect Rows(RowTable { ..csv_rows, separator: ';' }).write([["1,5", "a;b"]]) == "1,5;\"a;b\"\r\n"
 }
