@@ -159,6 +159,13 @@ pub fn shell_word_has_no_nul(text: Str) -> Text {
   word
 }
 
+// No rows of words have one outside quotes for a shell to run, whatever the rest of their table is.
+pub fn shell_rows_have_no_bare_word(table: RowTable) -> Rows {
+  claim if succeeds { result.encodes_every_field() }
+
+  Rows(RowTable { ..table, fields: presets.shell })
+}
+
 // A checked raw string has no CR for Rust to drop, and doesn't open with 256 marks.
 pub fn rust_keeps_raw_string(text: Str) -> Text {
   claim if succeeds { not result.bytes.has('\r') }

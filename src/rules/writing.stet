@@ -45,6 +45,17 @@ spec fn Rows.field_text(self, field: Str, count: Int, is_first: Bool) -> [u8] {
   if @is_written_bare(field, count, is_first) { field.bytes } else { @escaper.encoding(field) }
 }
 
+// Each field is written as its table encodes it, whatever it holds and wherever it is.
+pub spec fn Rows.encodes_every_field(self) -> Bool {
+  every field: Text {
+    every count: Size {
+      every is_first: Bool {
+        @field_text(field, count, is_first) == @escaper.encoding(field)
+      }
+    }
+  }
+}
+
 spec fn Rows.is_written_bare(self, field: Str, count: Int, is_first: Bool) -> Bool {
   @escaper.open.size > 0
     and @quoting == :when_needed
