@@ -28,6 +28,7 @@
 13. With any preset for rows, if my text reads as some rows and I append one, it then reads as those
     rows followed by mine.
 14. With any table, an appended row reads back from where it begins.
+15. Rows that are written with the shell preset never have a field outside quotes.
 
 ## Other rules that a user would notice
 - The decoder rejects a character that the table escapes if it appears raw. It accepts a numeric
@@ -60,5 +61,6 @@
   It's `trailing_text` after a quotation, `unquoted` in a bare field, and `unescaped` where there
   are no delimiters.
 - An ending that's repeated exactly is accepted.
-- A table for rows that has no delimiters writes the same with either kind of quoting.
+- A table for rows that has no delimiters writes the same with either kind of quoting. Even so, if
+  its texts must be quoted, it's refused with `:when_needed`, and accepted with `:always`.
 - Reading rows takes no notice of what the escape table forbids, just as decoding doesn't.

@@ -100,6 +100,7 @@ less than `min_marks`.
 | `escapes` | The characters to escape, each with its spelling. |
 | `aliases` | More spellings, which are read but never written, such as JSON's `\/`. |
 | `numeric` | A `NumericEscape`, for the characters in its `ranges` that have no spelling. |
+| `must_be_quoted` | Whether a table for rows of these texts has to quote `:always`. It's off by default, and on in `shell` alone, since a shell would run a bare `$(…)`. Nothing else takes notice of it. |
 
 A number is its `prefix`, its digits and its `suffix`. `digits` is `:upper_hex` (the default),
 `:lower_hex`, `:decimal` or `:octal`. With a `width` there are exactly that many, and otherwise they
@@ -208,6 +209,7 @@ write TSV in pieces to join later, turn `skips_byte_order_mark` off for all but 
 
 A table is refused if:
 - its escape table is refused, or has just one delimiter
+- it quotes `:when_needed`, and its escape table says `must_be_quoted`
 - an ending is empty, holds the separator, or begins a different ending
 - with delimiters, the opening one begins with a structural character, or the closing one, followed
   by the separator or an ending's first character, is the start of an escape
@@ -253,6 +255,7 @@ Otherwise the fault is on a character boundary, has the right reason, and is the
 - The text has just the quotes, separators, endings and byte order mark that are described above.
   Writing fails just if a row has no fields or a field is ruled out, and names the first. A failed
   append changes nothing (src/rules/writing.stet). The two presets write any rows that have fields.
+- With `shell` for its fields, every field is written in quotes (proved.stet).
 - `read` and `read_at` come to an end and never panic, on any input. They accept just the rows that
   the table describes. Otherwise they report the first fault, with the right reason, row and field
   (src/rules/reading.stet).

@@ -37,12 +37,14 @@ pub const csv: EscapeTable = EscapeTable {
   escapes: [Escape { char: '"', spelling: `""` }],
 }
 
-// One word for a POSIX shell, in single quotes. No shell word can hold U+0000.
+// One word for a POSIX shell, in single quotes. No shell word can hold U+0000. Without its quotes,
+// a shell would expand or run what's in a word, and drop an empty one.
 pub const shell: EscapeTable = EscapeTable {
   open: "'",
   close: "'",
   escapes: [Escape { char: '\'', spelling: `'\''` }],
   forbidden_chars: [nul],
+  must_be_quoted: true,
 }
 
 // A value in a URL's query, with all but the unreserved characters of RFC 3986 escaped. For a

@@ -4,7 +4,7 @@ import ./presets
 import ./quoting { EscapeTable, Escaper, Fence, RowTable, Rows }
 import ./src/escaper { byte_stays_out, plain_output_is_the_text }
 import ./src/rows { line_is_row, lines_are_rows, rows_move }
-import ./src/rules/tables { runs_into_escape }
+import ./src/rules/tables { is_flaw_of_rows, runs_into_escape }
 
 // Any text comes back from any table that was accepted.
 pub proof fn escaper_round_trips(escaper: Escaper, text: Str) {
@@ -163,7 +163,9 @@ pub fn shell_word_has_no_nul(text: Str) -> Text {
 pub fn shell_rows_have_no_bare_word(table: RowTable) -> Rows {
   claim if succeeds { result.encodes_every_field() }
 
-  Rows(RowTable { ..table, fields: presets.shell })
+  words = RowTable { ..table, fields: presets.shell }
+  prove words.quoting == :always or is_flaw_of_rows(words, :bare_fields)
+  Rows(words)
 }
 
 // A checked raw string has no CR for Rust to drop, and doesn't open with 256 marks.

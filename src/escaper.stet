@@ -29,6 +29,9 @@ pub data EscapeTable {
   // What the format can't carry, as whole texts and as characters. Only `encode_checked` looks.
   forbidden_texts: List<Text> = [],
   forbidden_chars: List<CharRange> = [],
+  // Whether the format gives bare text another meaning, as a shell does. A table for rows of these
+  // is then refused if it quotes only when needed. Nothing else looks.
+  must_be_quoted: Bool = false,
 }
 
 // The encoder and decoder for a table that has been checked.

@@ -50,6 +50,8 @@ pub type Refusal =
   | unescaped_structural(Char)
   // With no delimiters, this character is the separator or is in an ending, and begins an escape.
   | structural_begins_escape(Char)
+  // A table for rows quotes only when needed, and its escape table says `must_be_quoted`.
+  | bare_fields
 
 Refusal is Shown {
   fn text(self) -> Text {
@@ -91,6 +93,7 @@ Refusal is Shown {
         "content could split a field or a row, since {char_name(char)} isn't escaped"
       :structural_begins_escape(char) =>
         "{char_name(char)} begins an escape, so it can't be the separator or be in an ending"
+      :bare_fields => "these fields must always be quoted, and not only when needed"
     }
   }
 }

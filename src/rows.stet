@@ -112,7 +112,8 @@ fn chars_needing_quotes(table: RowTable) -> CharSet {
   CharSet(chars, table.fields.numeric?.ranges else [])
 }
 
-// Refuses a table whose fields could be mistaken for what's between them.
+// Refuses a table whose fields could be mistaken for what's between them, or could lose quotes that
+// their format needs.
 fn check_structure(table: RowTable, escaper: Escaper) fails Refusal {
   proved require escaper.is_from(table.fields)
   claim if fails Refusal(refusal) { is_flaw_of_structure(table, refusal) }
@@ -145,6 +146,8 @@ fn check_structure(table: RowTable, escaper: Escaper) fails Refusal {
       if escaper.begins_escape(char) { fail :structural_begins_escape(char) }
     }
   }
+
+  if table.fields.must_be_quoted and table.quoting == :when_needed { fail :bare_fields }
 }
 
 fn RowTable.may_follow_field(self, char: Char) -> Bool {

@@ -30,6 +30,7 @@ test refusal_message {
   :closing_runs_on('%')            => "the closing delimiter and `%` after it would be the start of an escape"
   :unescaped_structural(',')       => "content could split a field or a row, since `,` isn't escaped"
   :structural_begins_escape('%')   => "`%` begins an escape, so it can't be the separator or be in an ending"
+  :bare_fields                     => "these fields must always be quoted, and not only when needed"
 }
 
 fn fault_message(reason: Reason) -> Text { "{Fault { at: 3, reason }}" }

@@ -3,7 +3,7 @@
 
 import csv
 import quoting {
-  CharRange, Escape, EscapeTable, Escaper, Fault, NumericEscape, RowFault, RowTable, Rows,
+  CharRange, Escape, EscapeTable, Escaper, Fault, NumericEscape, Quoting, RowFault, RowTable, Rows,
 }
 import quoting/presets
 import ./escape_model { first_pieces, has_first_digit, is_escaped, reason_for }
@@ -26,6 +26,7 @@ fn model_accepts(table: RowTable) -> Bool {
   fields = table.fields
   endings = endings_of(table)
   if (fields.open == "") != (fields.close == "") { return false }
+  if fields.must_be_quoted and table.quoting == :when_needed { return false }
   for ending in endings {
     if ending == "" or ending.contains("{table.separator}") { return false }
     if endings.any(other => other.size > ending.size and other.starts_with(ending)) { return false }
@@ -230,6 +231,15 @@ test "every small table for rows is refused just if the model refuses it" {
     kind = accepted.filter(table => (table.fields.open != "") == has_delimiters)
     expect kind.any(table => table.fields.numeric is not none)
     expect kind.any(table => table.other_endings.size > 0 and table.ending.char_count() > 1)
+  }
+}
+
+test "so it is if its texts must be quoted" {
+  kind = each(Quoting.all)
+  for usual in small_row_tables() {
+    fields = EscapeTable { ..usual.fields, must_be_quoted: true }
+    table = RowTable { ..usual, fields, quoting: kind }
+    if model_accepts(table) { expect Rows(table) succeeds } else { expect Rows(table) fails _ }
   }
 }
 

@@ -85,5 +85,25 @@ test "with no delimiters, no structural character may begin an escape" {
 }
 
 test "words for the shell can't be quoted only when needed" {
-  expect Rows(RowTable { ..shell_rows, quoting: :when_needed }) fails _
+  expect Rows(RowTable { ..shell_rows, quoting: :when_needed }) fails :bare_fields
+}
+
+test "nor can any texts that must be quoted, even with no delimiters" {
+  usual = each(csv_rows, tsv_rows)
+  strict = RowTable { ..usual, fields: EscapeTable { ..usual.fields, must_be_quoted: true } }
+  expect Rows(RowTable { ..strict, quoting: :when_needed }) fails :bare_fields
+  expect Rows(RowTable { ..strict, quoting: :always }).write([["a", ""]])
+    == Rows(RowTable { ..usual, quoting: :always }).write([["a", ""]])
+}
+
+test "no other preset's texts must be quoted, and by default none must" {
+  table = each(
+    EscapeTable {},
+    presets.json,
+    csv,
+    presets.url_component,
+    presets.url_segment,
+    tsv_rows.fields,
+  )
+  expect not table.must_be_quoted
 }

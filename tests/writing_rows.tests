@@ -50,7 +50,8 @@ test "a row is appended to whatever is there" {
 const nul_at_1 = Unencodable { at: 1, reason: :forbidden_char('\u{0}') }
 
 test "writing fails at a field that's ruled out, bare or not" {
-  rows = Rows(each(shell_rows, RowTable { ..shell_rows, quoting: :when_needed }))
+  fields = EscapeTable { ..presets.shell, must_be_quoted: false }
+  rows = Rows(each(shell_rows, RowTable { ..shell_rows, fields, quoting: :when_needed }))
   expect rows.write([["ok"], ["x", "a\u{0}"]]) fails Unwritable {
     row: 1,
     reason: :ruled_out(1, why),

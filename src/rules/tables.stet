@@ -104,6 +104,7 @@ pub spec fn is_flaw_of_structure(table: RowTable, refusal: Refusal) -> Bool {
       fields.open.size == 0 and is_structural(table, char) and not is_escaped(fields, char)
     :structural_begins_escape(char) =>
       fields.open.size == 0 and is_structural(table, char) and leads_escape(fields, char)
+    :bare_fields => fields.must_be_quoted and table.quoting != :always
     else => is_flaw_of_endings(endings_of(table), table.separator, refusal)
   }
 }
