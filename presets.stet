@@ -92,6 +92,9 @@ pub fn markdown_block(language: Str = "") -> FenceTable fails Refusal {
   }
 }
 
+// Markdown's inline code.
+pub const markdown_inline: FenceTable = FenceTable { mark: '`', padding: ' ' }
+
 // A raw string in Rust. Rust's own compiler takes at most 255 marks. It silently turns CR LF into
 // LF, and rejects any other carriage return.
 pub const rust_raw: FenceTable = FenceTable {

@@ -71,6 +71,17 @@ test "a Markdown block can't carry a CR or U+0000" {
   } and named == char
 }
 
+test "inline code can't be empty or hold a line break, which plain encoding still writes" {
+  span = Fence(presets.markdown_inline)
+  (text, expected) = each(
+    ("a\n\n<b>x</b>", Unencodable { at: 1, reason: :forbidden_char('\n') }),
+    ("é\r", Unencodable { at: 2, reason: :forbidden_char('\r') }),
+    ("", Unencodable { at: 0, reason: :forbidden_text }),
+  )
+  expect span.encode_checked(text) fails Unencodable(why) and why == expected
+  expect span.decode(span.encode(text)) == text
+}
+
 test "the other presets forbid nothing" (text: Text) {
   escaper = Escaper(each(presets.json, presets.csv, presets.url_component))
   sample = each(text, ".", "\u{0}\r")

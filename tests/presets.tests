@@ -105,6 +105,12 @@ test "a Markdown block's language can't add lines to the sample" {
   expect presets.markdown_block(language) fails :line_break_in_language
 }
 
+test "inline code has a backtick on each side, or more and padding if it needs them" {
+  span = Fence(presets.markdown_inline)
+  expect span.encode_checked("a<b") == "`a<b`"
+  expect span.encode_checked("`") == "`` ` ``"
+}
+
 test "a raw string in Rust has marks only if it holds a quote" {
   fence = Fence(presets.rust_raw)
   expect fence.encode(`a\#`) == `r"a\#"`
