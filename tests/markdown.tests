@@ -1,4 +1,4 @@
-// Reads what the Markdown preset writes as CommonMark does, and not with this package's decoder.
+// Reads what the Markdown presets write as CommonMark does, and not with this package's decoder.
 
 import quoting { Fence }
 import quoting/presets
@@ -44,4 +44,30 @@ test "Markdown shows just the sample, in the language given, unless that languag
   }
 
   expect accepted == joinings(3, ["a", " ", "~~~"]).size
+}
+
+// What's shown for a page that's just one code span (CommonMark, sections 2.3 and 6.1). A line
+// break is never shown as itself. It becomes a space, or lets the next line end the paragraph.
+fn only_span(page: Str) -> Text? {
+  [line] = lines_of(page.replace("\u{0}", "\u{fffd}")) else return none
+  ticks = line[..line.bytes.skip(0, "`")]
+  body = try line[ticks.size..].strip_suffix(ticks)
+  runs = body.bytes.split_where(byte => byte != '`')
+  if ticks == "" or body.ends_with("`") or runs.any(run => run.size == ticks.size) { return none }
+  is_padded = body.starts_with(" ") and body.ends_with(" ") and body != " ".repeat(body.size)
+  if is_padded { body[1..body.size - 1] } else { body }
+}
+
+test "checked inline code fails just if Markdown wouldn't show the sample, apart from spaces" {
+  span = Fence(presets.markdown_inline)
+  for sample in joinings(5, ["é", "<b>", " ", "\t", "`", `\`, "\n", "\r", "\u{0}"]) {
+    shown = only_span(span.encode(sample))
+    if sample.size >= 2 and sample == " ".repeat(sample.size) {
+      expect only_span(span.encode_checked(sample)) == " {sample} "
+    } else if shown == sample {
+      expect span.encode_checked(sample) == span.encode(sample)
+    } else {
+      expect span.encode_checked(sample) fails _
+    }
+  }
 }
