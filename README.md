@@ -39,8 +39,9 @@ fn main() {
 ````
 
 demo/main.stet is a longer tour. `presets` has the tables `json`, `csv`, `shell`, `url_component`
-and `url_segment` for an Escaper, `markdown_block(language)` and `rust_raw` for a Fence, and
-`csv_rows` and `tsv_rows` for Rows. A language that holds a line break or a backtick is refused.
+and `url_segment` for an Escaper, `markdown_block(language)`, `markdown_inline` and `rust_raw` for a
+Fence, and `csv_rows` and `tsv_rows` for Rows. A language that holds a line break or a backtick is
+refused.
 
 **Use `encode_checked` when another program will read the output,** such as a shell, a compiler or
 a web server. Some formats can't carry every text, and `encode` writes those without a word. Plain
@@ -52,6 +53,7 @@ a web server. Some formats can't carry every text, and `encode` writes those wit
 | `shell` | U+0000 | A shell drops or rejects it. |
 | `rust_raw` | CR, or a text that needs more than 255 marks | CR LF silently becomes LF, and Rust rejects the rest. |
 | `markdown_block` | U+0000 or CR | U+0000 is replaced, and the kind of line ending is lost. |
+| `markdown_inline` | The empty text, U+0000, LF or CR | The empty text shows as two spaces, and U+0000 is replaced. A line break becomes a space, or lets the rest out as live Markdown and HTML. |
 
 The other presets forbid nothing. So use `url_segment` in a path, and `url_component` in a query,
 where `..` is a good value.
@@ -59,6 +61,9 @@ where `..` is a good value.
 `markdown_block` decodes the blocks that it wrote, and isn't a Markdown parser. In other people's
 Markdown, it reads past the end of a block that has no lines, and stops at a line that only begins
 like the closing fence.
+
+For inline code, use `markdown_inline` with `encode_checked`. It has a limit: Markdown shows two
+more spaces for a text that's only two or more spaces.
 
 ## Calls
 
@@ -131,8 +136,7 @@ decoder counts the opening marks, and stops at the first closing fence with as m
 
 If `open_after` or `close_before` is empty, the table needs a `padding` character. One goes on each
 side of content that's empty, begins or ends with the mark, or has padding at both ends already, and
-the decoder takes them off. So ``FenceTable { mark: '`', padding: ' ' }`` is much like Markdown's
-inline code, though Markdown itself needs that to be on one line.
+the decoder takes them off. `markdown_inline`, the preset for inline code, pads with a space.
 
 A table is refused if the marks could touch the content, if the mark is in `open_after`,
 `close_before` or `padding`, or if `min_marks` is 0 and there's no `close_before`.
@@ -233,6 +237,7 @@ its reason (src/rules/restrictions.stet). And for the presets (proved.stet), wha
 - has no U+0000 for `shell`
 - has no CR, and doesn't open with more than 255 marks, for `rust_raw`
 - has no CR for `markdown_block`, and no U+0000 unless the language has one
+- has no U+0000, LF or CR for `markdown_inline`
 
 **Tables** (src/rules/tables.stet). A table is refused just if it has one of the flaws listed above,
 and the refusal names one that it has.

@@ -5,6 +5,7 @@ pub module
 import ./quoting { CharRange, Escape, EscapeTable, FenceTable, NumericEscape, Refusal, RowTable }
 
 const nul = CharRange { first: '\u{0}', last: '\u{0}' }
+const line_feed = CharRange { first: '\n', last: '\n' }
 const carriage_return = CharRange { first: '\r', last: '\r' }
 
 // A JSON string (RFC 8259). A lone surrogate is a fault, since no Text can hold one.
@@ -92,8 +93,15 @@ pub fn markdown_block(language: Str = "") -> FenceTable fails Refusal {
   }
 }
 
-// Markdown's inline code.
-pub const markdown_inline: FenceTable = FenceTable { mark: '`', padding: ' ' }
+// Markdown's inline code. That can't be empty, and Markdown replaces U+0000. A line break becomes a
+// space, or ends the paragraph and lets the rest of the text out. Markdown keeps the padding of a
+// text that's only two or more spaces, and so shows two more.
+pub const markdown_inline: FenceTable = FenceTable {
+  mark: '`',
+  padding: ' ',
+  forbidden_texts: [""],
+  forbidden_chars: [nul, line_feed, carriage_return],
+}
 
 // A raw string in Rust. Rust's own compiler takes at most 255 marks. It silently turns CR LF into
 // LF, and rejects any other carriage return.

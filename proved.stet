@@ -183,3 +183,11 @@ pub fn markdown_keeps_block(language: Str, text: Str) -> Text {
 
   Fence(presets.markdown_block(language)).encode_checked(text)
 }
+
+// Checked inline code stays on one line, and has nothing for Markdown to replace.
+pub fn markdown_keeps_inline_code(text: Str) -> Text {
+  claim if succeeds { not result.bytes.has('\n') and not result.bytes.has('\r') }
+  claim if succeeds { not result.bytes.has(0) }
+
+  Fence(presets.markdown_inline).encode_checked(text)
+}

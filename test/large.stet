@@ -69,7 +69,7 @@ fn awkward_texts_pass() -> Bool {
   csv = Escaper(presets.csv)
   url = Escaper(presets.url_component)
   block = Fence(presets.markdown_block())
-  span = Fence(FenceTable { mark: '`', padding: ' ' })
+  span = Fence(presets.markdown_inline)
   prose = repeated("The café's sign said \"closed\", so we went on to the next one.\n")
 
   // Each line falls just short of the closing fence, which is as long as it can be.
@@ -229,6 +229,7 @@ fn rules_out(
 fn checked_texts_pass() -> Bool {
   segment = Escaper(presets.url_segment)
   raw = Fence(presets.rust_raw)
+  span = Fence(presets.markdown_inline)
   no_emoji = Escaper(EscapeTable {
     ..presets.json,
     forbidden_chars: [CharRange { first: '😀', last: '🙏' }],
@@ -268,6 +269,13 @@ fn checked_texts_pass() -> Bool {
       near_misses + `"`,
       repeated("#"),
       :too_many_marks,
+    ),
+    rules_out(
+      "checked span, a late LF",
+      text => span.encode_checked(text),
+      repeated("é` "),
+      "\n",
+      :forbidden_char('\n'),
     ),
     rules_out(
       "checked fence, a high limit",

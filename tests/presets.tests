@@ -146,7 +146,11 @@ test "each table of escapes rules out just the characters that its format can't 
 }
 
 test "each fence rules out just the characters that its format can't carry" {
-  (table, expected) = each((presets.rust_raw, "\r"), (presets.markdown_block(), "\u{0}\r"))
+  (table, expected) = each(
+    (presets.rust_raw, "\r"),
+    (presets.markdown_block(), "\u{0}\r"),
+    (presets.markdown_inline, "\u{0}\n\r"),
+  )
   fence = Fence(table)
   expect ruled_out(text => fence.encode(text), text => fence.encode_checked(text)) == expected
 }
