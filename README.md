@@ -40,8 +40,8 @@ fn main() {
 
 demo/main.stet is a longer tour. `presets` has the tables `json`, `csv`, `shell`, `url_component`
 and `url_segment` for an Escaper, `markdown_block(language)`, `markdown_inline` and `rust_raw` for a
-Fence, and `csv_rows` and `tsv_rows` for Rows. A language that holds a line break or a backtick is
-refused.
+Fence, and `csv_rows`, `tsv_rows` and `spreadsheet_tsv_rows` for Rows. A language that holds a line
+break or a backtick is refused.
 
 **Use `encode_checked` when another program will read the output,** such as a shell, a compiler or
 a web server. Some formats can't carry every text, and `encode` writes those without a word. Plain
@@ -169,8 +169,15 @@ fn main() {
 | `skips_byte_order_mark` | Whether one U+FEFF at byte 0 of the input is skipped. It's off by default. |
 
 `csv_rows` has commas, CR LF and quotes when needed, and also reads LF. `tsv_rows` has tabs, LF, no
-quotes and the escapes `\\`, `\t`, `\n` and `\r`, and also reads CR LF. Both skip a byte order mark.
-Neither stops a spreadsheet from running a field that begins with `=` as a formula.
+quotes and the escapes `\\`, `\t`, `\n` and `\r`, and also reads CR LF. `spreadsheet_tsv_rows` is
+`csv_rows` with a tab as its separator. All three skip a byte order mark. None stops a spreadsheet
+from running a field that begins with `=` as a formula.
+
+**There are two kinds of tab-separated file, and the input can't tell which it is.** Use
+`spreadsheet_tsv_rows` for one that a spreadsheet saved or will open, which has quotes and no
+escapes. Use `tsv_rows` for one that has escapes and no quotes, which is what TSV means below. The
+wrong one may misread without a fault. `tsv_rows` finds a tab and an LF in a spreadsheet's
+`C:\temp\new`, and splits a quoted field of two lines. `spreadsheet_tsv_rows` leaves `\t` as it is.
 
 | Call | What it does |
 |-|-|
@@ -259,7 +266,7 @@ Otherwise the fault is on a character boundary, has the right reason, and is the
   pieces of TSV.
 - The text has just the quotes, separators, endings and byte order mark that are described above.
   Writing fails just if a row has no fields or a field is ruled out, and names the first. A failed
-  append changes nothing (src/rules/writing.stet). The two presets write any rows that have fields.
+  append changes nothing (src/rules/writing.stet). The presets write any rows that have fields.
 - With `shell` for its fields, every field is written in quotes (proved.stet).
 - `read` and `read_at` come to an end and never panic, on any input. They accept just the rows that
   the table describes. Otherwise they report the first fault, with the right reason, row and field
@@ -286,7 +293,7 @@ the input.
 - that `markdown_block` refuses a language that holds a line feed
 - the radix and the case of each kind of `digits`, which the claims share with the code
 - that the presets forbid no more than is listed above
-- that both presets for rows skip the byte order mark, and that a malformed file has the same fault
+- that the presets for rows skip the byte order mark, and that a malformed file has the same fault
   with the mark as without, three bytes later
 - the wording of each message
 - that encoding, checked or not, and decoding take linear time, on awkward texts and malformed

@@ -127,7 +127,7 @@ pub const csv_rows: RowTable = RowTable {
 }
 
 // Rows of tab-separated values, which have escapes and no quotes. CR LF is also read as an ending,
-// and a byte order mark is skipped.
+// and a byte order mark is skipped. For a spreadsheet's file, use `spreadsheet_tsv_rows`.
 pub const tsv_rows: RowTable = RowTable {
   fields: EscapeTable {
     escapes: [
@@ -142,3 +142,7 @@ pub const tsv_rows: RowTable = RowTable {
   other_endings: ["\r\n"],
   skips_byte_order_mark: true,
 }
+
+// Rows of a spreadsheet's kind of tab-separated values, which are CSV's with a tab for the comma.
+// The input can't tell this kind from `tsv_rows`, and the wrong one may misread it with no fault.
+pub const spreadsheet_tsv_rows: RowTable = RowTable { ..csv_rows, separator: '\t' }

@@ -102,17 +102,20 @@ pub fn row_ends_where_written(
   format.read_at(text, start) is some((found, next)) and found == row and next == end
 }
 
+spec fn is_preset(table: RowTable) -> Bool {
+  table == presets.csv_rows or table == presets.tsv_rows or table == presets.spreadsheet_tsv_rows
+}
+
 // The presets are accepted, and carry any rows that have fields.
-pub fn presets_carry_any_rows(rows: [List<Text>]) -> Bool {
+pub fn presets_carry_any_rows(table: RowTable, rows: [List<Text>]) -> Bool {
+  proved require is_preset(table)
+
   claim if every row in rows { row.size > 0 } { succeeds and result }
 
-  csv = Rows(presets.csv_rows)
-  tsv = Rows(presets.tsv_rows)
-  as_csv = csv.write(rows)
-  as_tsv = tsv.write(rows)
-  proof lines_are_rows(csv, as_csv, csv.row_start(as_csv, 0), rows, 0)
-  proof lines_are_rows(tsv, as_tsv, tsv.row_start(as_tsv, 0), rows, 0)
-  csv.read(as_csv) == rows and tsv.read(as_tsv) == rows
+  format = Rows(table)
+  text = format.write(rows)
+  proof lines_are_rows(format, text, format.row_start(text, 0), rows, 0)
+  format.read(text) == rows
 }
 
 // A file gives the same rows with a byte order mark as without, or else it fails both ways. One

@@ -120,6 +120,7 @@ fn main() -> u8 {
   results = [
     awkward_rows_pass("CSV", Rows(presets.csv_rows)),
     awkward_rows_pass("TSV", Rows(presets.tsv_rows)),
+    awkward_rows_pass("spreadsheet TSV", Rows(presets.spreadsheet_tsv_rows)),
     awkward_rows_pass("shell", Rows(RowTable {
       fields: presets.shell,
       separator: ' ',

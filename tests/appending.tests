@@ -1,7 +1,7 @@
 // A row that's appended is a row of its own, even if the text's last ending was missing.
 
 import quoting { Escape, EscapeTable, RowFault, RowTable, Rows, Unwritable }
-import quoting/presets { csv_rows, tsv_rows }
+import quoting/presets { csv_rows, spreadsheet_tsv_rows, tsv_rows }
 import ./helpers { joinings, mark }
 
 test "a row begins after the ending that the text lacked" {
@@ -72,7 +72,7 @@ test "nor does it notice an escape or a closing delimiter that ends like an endi
 }
 
 test "with a preset, any text that reads as rows then reads as those and the appended one" {
-  table = each(csv_rows, tsv_rows)
+  table = each(csv_rows, tsv_rows, spreadsheet_tsv_rows)
   format = Rows(table)
   samples: List<List<Text>> = [["n"], [""], ["", ""], [mark], ["\"\r", "\n"]]
   for text in joinings(5, [mark, "n", `"`, `\`, "{table.separator}", "\r", "\n"]) {

@@ -273,6 +273,7 @@ test "the presets read what the model does, on longer inputs" {
   (table, parts) = each(
     (presets.csv_rows, ["é", `"`, ",", "\r", "\n"]),
     (presets.tsv_rows, ["t", `\`, "\t", "\r", "\n"]),
+    (presets.spreadsheet_tsv_rows, [`\`, `"`, "\t", "\r", "\n"]),
     (piped_rows, ["n", `\`, "|", "é", "\n"]),
   )
   rows = Rows(table)
@@ -359,6 +360,7 @@ test "a file reads the same with the mark, except that its fault is three bytes 
   (table, parts) = each(
     (presets.csv_rows, [mark, "é", `"`, ",", "\r", "\n"]),
     (presets.tsv_rows, [mark, "t", `\`, "\t", "\r", "\n"]),
+    (presets.spreadsheet_tsv_rows, [mark, ",", `"`, "\t", "\r", "\n"]),
   )
   rows = Rows(table)
   for file in joinings(5, parts).filter(file => not file.starts_with(mark)) {
@@ -370,7 +372,7 @@ test "a file reads the same with the mark, except that its fault is three bytes 
 }
 
 test "any rows come back, however they were written" (samples: List<List<Text>>) {
-  rows = Rows(each(presets.csv_rows, presets.tsv_rows, piped_rows))
+  rows = Rows(each(presets.csv_rows, presets.tsv_rows, presets.spreadsheet_tsv_rows, piped_rows))
   var appended = "", written = List<List<Text>>()
   for row in samples {
     if row.is_empty() {
