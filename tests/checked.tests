@@ -12,6 +12,26 @@ test "a raw string in Rust can't carry a CR, which plain encoding still writes" 
   expect fence.encode_checked("é\r\n") fails Unencodable { at: 2, reason: :forbidden_char('\r') }
 }
 
+test "nor can it carry a character that changes the direction of text" {
+  fence = Fence(presets.rust_raw)
+  expect fence.encode("a\u{202e}b") == "r\"a\u{202e}b\""
+  expect fence.decode("r\"a\u{202e}b\"") == "a\u{202e}b"
+  expect fence.encode_checked("a\u{202e}b") fails Unencodable {
+    at: 1,
+    reason: :forbidden_char('\u{202e}'),
+  }
+
+  expect fence.encode_checked(each("\u{202a}", "\u{2066}", "\u{2069}")) fails Unencodable {
+    at: 0,
+    ..,
+  }
+}
+
+test "it can carry their neighbors, and a mark of direction" {
+  text = each("\u{200f}", "\u{2029}", "\u{202f}", "\u{2065}", "\u{206a}")
+  expect Fence(presets.rust_raw).encode_checked(text) == "r\"{text}\""
+}
+
 test "a raw string in Rust has 255 marks at most" {
   fence = Fence(presets.rust_raw)
   expect fence.encode_checked(`"` + hashes(254)) == "r{hashes(255)}\"\"{hashes(254)}\"{hashes(255)}"
