@@ -155,6 +155,21 @@ test "each fence rules out just the characters that its format can't carry" {
   expect ruled_out(text => fence.encode(text), text => fence.encode_checked(text)) == expected
 }
 
+// These are what rustc rejected by default, when it was given every character in a raw string.
+const rejected_by_rustc =
+  "\r\u{202a}\u{202b}\u{202c}\u{202d}\u{202e}\u{2066}\u{2067}\u{2068}\u{2069}"
+
+test "of all characters, a raw string rules out just those that Rust's compiler rejects" {
+  fence = Fence(presets.rust_raw)
+  var found = ""
+  for point in 0..=0x10_ffff {
+    char = Char.of(u32(point)) else continue
+    _ = fence.encode_checked("{char}") catch _ { found.push_char(char) }
+  }
+
+  expect found == rejected_by_rustc
+}
+
 test "a URL segment is written as a component is" (text: Text) {
   sample = each(text, Text.from_chars(edge_chars()))
   expect Escaper(presets.url_segment).encode(sample) == sample.percent_encode()
