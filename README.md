@@ -51,7 +51,7 @@ a web server. Some formats can't carry every text, and `encode` writes those wit
 |-|-|-|
 | `url_segment` | The empty text, or `.` or `..` as the whole text | `/users/../profile` leads to `/profile`, and `/users//profile` is often taken for another path. |
 | `shell` | U+0000 | A shell drops or rejects it. |
-| `rust_raw` | CR, or a text that needs more than 255 marks | CR LF silently becomes LF, and Rust rejects the rest. |
+| `rust_raw` | CR, U+202A to U+202E, U+2066 to U+2069, or a text that needs more than 255 marks | CR LF silently becomes LF, and Rust rejects the rest. The two ranges change the direction of text. |
 | `markdown_block` | U+0000 or CR | U+0000 is replaced, and the kind of line ending is lost. |
 | `markdown_inline` | The empty text, U+0000, LF or CR | The empty text shows as two spaces, and U+0000 is replaced. A line break becomes a space, or lets the rest out as live Markdown and HTML. |
 
@@ -286,10 +286,12 @@ the input.
 
 **Only tested:**
 - that the presets match their formats. The proofs are about this package's decoder, and another
-  program's may differ, as listed above. The tests compare JSON, URLs and CSV rows with Stet's
-  libraries, and Markdown with a model of CommonMark. TSV, the shell and Rust only have examples.
-  By default, Rust also rejects a character that changes the direction of text, such as U+202E,
-  which `rust_raw` lets through.
+  program's may differ, as listed above. The tests compare JSON, URLs, `csv_rows` and
+  `spreadsheet_tsv_rows` with Stet's libraries, both Markdown presets with a model of CommonMark,
+  and `rust_raw` with a list of the characters that Rust's compiler rejects. TSV and the shell only
+  have examples.
+- that `rust_raw` forbids the two ranges that change the direction of text, that `markdown_inline`
+  forbids the empty text, and that no preset but `shell` says `must_be_quoted`
 - that `markdown_block` refuses a language that holds a line feed
 - the radix and the case of each kind of `digits`, which the claims share with the code
 - that the presets forbid no more than is listed above

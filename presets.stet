@@ -104,14 +104,19 @@ pub const markdown_inline: FenceTable = FenceTable {
 }
 
 // A raw string in Rust. Rust's own compiler takes at most 255 marks. It silently turns CR LF into
-// LF, and rejects any other carriage return.
+// LF, and rejects any other carriage return. By default, it also rejects the characters that embed,
+// override or isolate a direction of text.
 pub const rust_raw: FenceTable = FenceTable {
   mark: '#',
   min_marks: 0,
   open_before: "r",
   open_after: `"`,
   close_before: `"`,
-  forbidden_chars: [carriage_return],
+  forbidden_chars: [
+    carriage_return,
+    CharRange { first: '\u{202a}', last: '\u{202e}' },
+    CharRange { first: '\u{2066}', last: '\u{2069}' },
+  ],
   max_marks: 255,
 }
 

@@ -264,6 +264,13 @@ fn checked_texts_pass() -> Bool {
       :forbidden_char('\r'),
     ),
     rules_out(
+      "checked raw string, a late override",
+      text => raw.encode_checked(text),
+      repeated("\u{202f}"),
+      "\u{202e}",
+      :forbidden_char('\u{202e}'),
+    ),
+    rules_out(
       "checked raw string, a late run",
       text => raw.encode_checked(text),
       near_misses + `"`,
