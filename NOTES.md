@@ -1,10 +1,7 @@
 # Notes
 
 ## Open questions
-- Is this how you want rows written if they'd begin with U+FEFF? A table that skips the byte order
-  mark would read them back without it, against rule 7. So a first field that begins with U+FEFF is
-  quoted. If the text would still begin with one, as in TSV, which has no quotes, an extra mark goes
-  first for the reader to skip. The other choice is to fail, which rule 8 doesn't allow.
+None.
 
 ## Rules that must always hold
 1. What I encode decodes to exactly what I started with, whatever it holds.
