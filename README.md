@@ -264,6 +264,8 @@ Otherwise the fault is on a character boundary, has the right reason, and is the
 - If `read_at` starts where an appended row begins, it gives that row back and stops where it ended.
   That doesn't cover reading the whole text, given the limits above on appending and on joining
   pieces of TSV.
+- With any of the three presets, if a text reads as some rows and you append one, the whole text
+  then reads as those rows followed by yours (proved.stet).
 - The text has just the quotes, separators, endings and byte order mark that are described above.
   Writing fails just if a row has no fields or a field is ruled out, and names the first. A failed
   append changes nothing (src/rules/writing.stet). The presets write any rows that have fields.

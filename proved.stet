@@ -3,7 +3,7 @@
 import ./presets
 import ./quoting { EscapeTable, Escaper, Fence, RowTable, Rows }
 import ./src/escaper { byte_stays_out, plain_output_is_the_text }
-import ./src/rows { line_is_row, lines_are_rows, rows_move }
+import ./src/rows { appended_row_follows, line_is_row, lines_are_rows, rows_move }
 import ./src/rules/tables { is_flaw_of_rows, runs_into_escape }
 
 // Any text comes back from any table that was accepted.
@@ -116,6 +116,21 @@ pub fn presets_carry_any_rows(table: RowTable, rows: [List<Text>]) -> Bool {
   text = format.write(rows)
   proof lines_are_rows(format, text, format.row_start(text, 0), rows, 0)
   format.read(text) == rows
+}
+
+// With a preset, a text that reads as some rows then reads as those and the one that's appended.
+pub fn presets_keep_rows_apart(table: RowTable, before: Str, row: List<Text>) -> Bool {
+  proved require is_preset(table)
+
+  claim if row.size > 0 { succeeds and result }
+
+  format = Rows(table)
+  rows = format.read(before) catch _ { return true }
+  var text: Text = before
+  format.append(edit text, row)
+  proof appended_row_follows(format, before, text, rows, row)
+  expected = rows + [row]
+  format.read(text) == expected
 }
 
 // A file gives the same rows with a byte order mark as without, or else it fails both ways. One

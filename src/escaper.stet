@@ -1,6 +1,10 @@
 // Derives an encoder and a decoder from a table of escapes.
 
-part rules/escaper, proofs/escaper, proofs/faults, proofs/moved_quotations
+part rules/escaper
+part proofs/escaper
+part proofs/faults
+part proofs/moved_quotations
+part proofs/extended_quotations
 
 import ./char_set { CharRange, CharSet, char_at, char_in }
 import ./fault { Fault, Reason, expect_end, is_wrong_opening, pass_opening }

@@ -1,11 +1,16 @@
 // Writes and reads rows of fields, from a table that says how they're quoted and kept apart.
 
-part rules/writing, rules/reading, proofs/rows, proofs/written_rows, proofs/moved_rows
+part rules/writing
+part rules/reading
+part proofs/rows
+part proofs/written_rows
+part proofs/moved_rows
+part proofs/extended_rows
 
 import ./char_set { CharSet, char_at, char_in }
 import ./escaper {
-  EscapeTable, Escaper, body_is_content, content_moves, encoding_is_quotation, is_carried,
-  is_first_ruled_out, quotation_moves,
+  EscapeTable, Escaper, body_is_content, content_moves, content_stays, encoding_is_quotation,
+  is_carried, is_first_ruled_out, quotation_ends_no_line, quotation_moves, quotation_stays,
 }
 import ./fault { Fault }
 import ./numeric { bytes_of }
