@@ -11,14 +11,6 @@ internal spec fn Escaper.never_ends_line(self) -> Bool {
   }
 }
 
-proof fn piece_stays(escaper: Escaper, input: [u8], longer: [u8], at: Int, end: Int, char: Char) {
-  require escaper.never_ends_line(), longer.starts_with(input), longer.size <= 1 << 48
-  require escaper.is_piece(input, at, end, char)
-
-  claim 0 <= at < end <= input.size and escaper.is_piece(longer, at, end, char)
-  claim if escaper.close.size == 0 { input[end - 1] != '\n' }
-}
-
 pub proof fn content_stays(
   escaper: Escaper,
   input: [u8],
@@ -43,7 +35,6 @@ pub proof fn content_stays(
         and (escaper.close.size > 0 or input[stop - 1] != '\n')
     }
   } by {
-    piece_stays(escaper, input, longer, at, next, first)
     content_stays(escaper, input, longer, next, stop, rest)
   }
 }

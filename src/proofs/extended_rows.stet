@@ -56,7 +56,6 @@ proof fn field_stays(format: Rows, input: Str, longer: Str, at: Int, stop: Int, 
   if format.opener is none {
     content_stays(format.escaper, input, longer, at, stop, text)
   } else if char_in(input, at) != format.opener {
-    prove char_in(longer, at) != format.opener
     prove format.is_bare(longer, at, stop)
   } else if char_in(longer, stop) is some(next) {
     quotation_stays(format.escaper, input, longer, at, stop, text, next)
@@ -74,8 +73,6 @@ proof fn ending_stays(format: Rows, input: [u8], longer: [u8], stop: Int, end: I
 
   claim stop <= end <= input.size
     and format.is_ending(longer, stop, format.extended_end(input, end))
-
-  if stop == input.size { ending_is_added(format, input, longer) }
 }
 
 proof fn row_stays(format: Rows, input: Str, longer: Str, at: Int, end: Int, row: [Text]) {
@@ -102,7 +99,7 @@ proof fn row_stays(format: Rows, input: Str, longer: Str, at: Int, end: Int, row
     if row.size == 1 {
       ending_stays(format, input, longer, stop, end)
     } else {
-      prove char_in(longer, stop) == format.separator
+      // So the input doesn't end with LF, even if its last field is empty.
       prove input[stop + width - 1] != '\n'
       row_stays(format, input, longer, stop + width, end, row[1..])
     }
