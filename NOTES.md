@@ -4,28 +4,25 @@
 None.
 
 ## Rules that must always hold
-1. What I encode decodes to exactly what I started with, whatever it holds.
+1. What I encode decodes to exactly what I started with, and the rows that I write read back as the
+   same rows and fields, whatever they hold.
 2. No content ends its quotation early or makes it run on, even if it begins or ends with part of
-   a delimiter or a fence.
+   a delimiter or a fence. No field adds, splits or swallows a field or a row.
 3. A table that could break rule 1 or 2 is refused before I can use it, and I'm told why.
-4. Malformed input never crashes my program. I'm told where its first fault is.
+4. Malformed input never crashes my program. I'm told where its first fault is, and in rows, which
+   row and field that's in. Any position that I'm told is the true byte in my input, so it counts a
+   byte order mark that was skipped.
 5. For a given table, twice the text takes about twice the time, whatever the text is. That goes for
-   encoding, checked or not, and for decoding.
+   encoding, checked or not, for decoding, and for writing and reading rows, also row by row.
 6. The checked encoding gives exactly what `encode` gives, or tells me the first place in my text
-   that the table rules out. It fails for no other text.
-7. The rows that I write read back as the same rows and fields, whatever they hold. No field adds,
-   splits or swallows a field or a row. A table for rows that could break this is refused.
-8. Writing rows fails at the first row with no fields, or field that the checked encoding rules
-   out, bare or not. A failed append leaves my text as it was.
-9. Malformed rows never crash my program. I'm told their first fault, with its row and field.
-10. For a given table, writing and reading rows take linear time, also row by row.
-11. With a table that skips the byte order mark, a spreadsheet's file reads as the same rows,
-    whether or not it was saved with the mark. Just one U+FEFF is skipped, and only at byte 0.
-12. A position that I'm told is the true byte in my input, so it counts a mark that was skipped.
-13. With any preset for rows, if my text reads as some rows and I append one, it then reads as those
-    rows followed by mine.
-14. With any table, an appended row reads back from where it begins.
-15. Rows that are written with the shell preset never have a field outside quotes.
+   that the table rules out. It fails for no other text. Writing rows fails at the first row with no
+   fields, or field that's ruled out in that way, bare or not.
+7. With any table, an appended row reads back from where it begins, and a failed append leaves my
+   text as it was. With any preset for rows, if my text reads as some rows and I append one, it then
+   reads as those rows followed by mine.
+8. With a table that skips the byte order mark, a spreadsheet's file reads as the same rows, whether
+   or not it was saved with one. Just one U+FEFF is skipped, and only at byte 0.
+9. Rows that are written with the shell preset never have a field outside quotes.
 
 ## Other rules that a user would notice
 - The decoder rejects a character that the table escapes if it appears raw. It accepts a numeric
@@ -44,20 +41,15 @@ None.
 - A wrong opening is reported at the first character that differs.
 - What a table forbids applies to the text that's encoded, and not to the table's own delimiters,
   spellings or padding, or to a Markdown block's language.
-- An escape that's repeated exactly is accepted.
+- An escape or an ending that's repeated exactly is accepted.
 - A fence's mark and padding are ASCII. Everything else in a table may be any text.
 - Content that a fence decodes is a slice of the input, and isn't copied.
 - If my text ends with just part of an ending, appending adds the whole written one. So a last CR is
   still a fault in CSV, but with `tsv_rows` the added LF makes it an ending.
-- A row that's appended to an empty text is taken to begin the input, and no other is. So a piece of
-  TSV that's written on its own may get the extra mark, which isn't skipped in the middle of a file.
 - A table that skips the byte order mark may still use U+FEFF as its separator, or in an ending, a
   delimiter or an escape. At byte 0 it's the mark.
-- A call that appends or reads one row reports it as row 0, wherever it is.
 - Part of an ending, such as a lone CR in CSV, is a fault where it begins, even at the input's end.
   It's `trailing_text` after a quotation, `unquoted` in a bare field, and `unescaped` where there
   are no delimiters.
-- An ending that's repeated exactly is accepted.
 - A table for rows that has no delimiters writes the same with either kind of quoting. Even so, if
   its texts must be quoted, it's refused with `:when_needed`, and accepted with `:always`.
-- Reading rows takes no notice of what the escape table forbids, just as decoding doesn't.
