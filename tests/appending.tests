@@ -56,6 +56,23 @@ test "appending doesn't mend a malformed text" {
   expect csv.read(out) fails RowFault { at: 6, reason: :not_closed, row: 0, field: 0 }
 }
 
+test "appending to TSV makes a last CR into an ending" {
+  tsv = Rows(tsv_rows)
+  var out = "a\r"
+  expect tsv.read(out) fails RowFault { at: 1, reason: :unescaped('\r'), row: 0, field: 0 }
+  tsv.append(edit out, ["b"])
+  expect out == "a\r\nb\n"
+  expect tsv.read(out) == [["a"], ["b"]]
+}
+
+test "appending to CSV leaves a last CR as a fault" {
+  csv = Rows(csv_rows)
+  var out = "a\r"
+  csv.append(edit out, ["b"])
+  expect out == "a\r\r\nb\r\n"
+  expect csv.read(out) fails RowFault { at: 1, reason: :unquoted('\r'), row: 0, field: 0 }
+}
+
 test "nor does it notice an escape or a closing delimiter that ends like an ending" {
   (fields, before) = each(
     (

@@ -129,6 +129,14 @@ test "pieces of CSV that were written apart can be joined" {
   expect csv.read(csv.write([["a"]]) + csv.write([["{mark}b"]])) == [["a"], ["{mark}b"]]
 }
 
+test "a later piece of TSV gains a U+FEFF, unless its table doesn't skip the byte order mark" {
+  tsv = Rows(tsv_rows)
+  later = Rows(RowTable { ..tsv_rows, skips_byte_order_mark: false })
+  first = tsv.write([["a"]])
+  expect tsv.read(first + tsv.write([["{mark}b"]])) == [["a"], ["{mark}{mark}b"]]
+  expect tsv.read(first + later.write([["{mark}b"]])) == [["a"], ["{mark}b"]]
+}
+
 test "a failed append writes no mark" {
   var out = ""
   fields = EscapeTable { ..tsv_rows.fields, forbidden_texts: ["b"] }

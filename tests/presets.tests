@@ -100,6 +100,20 @@ test "a Markdown block can hold another" {
   expect Fence(presets.markdown_block("a`b")) fails :mark_in_separator('`')
 }
 
+test "a Markdown block with no lines is read as never closed" {
+  expect Fence(presets.markdown_block()).decode("```\n```") fails Fault {
+    at: 7,
+    reason: :not_closed,
+  }
+}
+
+test "a Markdown block is read up to a line that only begins like its closing fence" {
+  block = Fence(presets.markdown_block())
+  input = "```\na\n```sh\nb\n```"
+  expect block.decode_at(input, 0) == ("a", 9)
+  expect block.decode(input) fails Fault { at: 9, reason: :trailing_text }
+}
+
 test "a Markdown block's language can't add lines to the sample" {
   language = each("sh\nrm -rf build", "sh\rrm -rf build", "sh\n")
   expect presets.markdown_block(language) fails :line_break_in_language
@@ -173,4 +187,11 @@ test "of all characters, a raw string rules out just those that Rust's compiler 
 test "a URL segment is written as a component is" (text: Text) {
   sample = each(text, Text.from_chars(edge_chars()))
   expect Escaper(presets.url_segment).encode(sample) == sample.percent_encode()
+}
+
+test "decoding a URL segment doesn't make it safe in a path" {
+  segment = Escaper(presets.url_segment)
+  expect segment.decode("%2E%2E") == ".."
+  expect segment.decode("..%2F..%2Fetc") == "../../etc"
+  expect segment.encode_checked("%2E%2E") == "%252E%252E"
 }

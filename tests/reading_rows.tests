@@ -1,6 +1,6 @@
 import quoting { Escape, EscapeTable, RowFault, RowTable, Rows }
 import quoting/presets { csv, csv_rows, tsv_rows }
-import ./helpers { piped_rows, shell_rows }
+import ./helpers { mark, piped_rows, shell_rows }
 
 test "CSV reads back as it was written" {
   expect Rows(csv_rows).read("id,name\r\n12,\"Smith, J\"\r\n\"12\"\" vinyl\",\r\n\"\"\r\n")
@@ -30,6 +30,20 @@ test "rows can be read one at a time" {
   expect rows.read_at(input, 8) is some((second, 9)) and second == [""]
   expect rows.read_at(input, 9) is some((third, 11)) and third == ["d", ""]
   expect rows.read_at(input, 11) is none
+}
+
+test "a row that's cut short is only a fault if what's left is malformed" {
+  rows = Rows(csv_rows)
+  expect rows.read_at(`1,"a""b"` + "\r\n", 0) is some((whole, 10)) and whole == ["1", `a"b`]
+  expect rows.read_at(`1,"a"`, 0) is some((short, 5)) and short == ["1", "a"]
+  expect rows.read_at(`1,"a""`, 0) fails RowFault { at: 6, reason: :not_closed, row: 0, field: 1 }
+}
+
+test "CSV with semicolons is misread with no fault, unless the table has that separator" {
+  file = "{mark}name;price\r\ntea;1,50"
+  expect Rows(csv_rows).read(file) == [["name;price"], ["tea;1", "50"]]
+  expect Rows(RowTable { ..csv_rows, separator: ';' }).read(file)
+    == [["name", "price"], ["tea", "1,50"]]
 }
 
 fn csv_fault(input: Str) -> RowFault? {
