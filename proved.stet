@@ -102,13 +102,13 @@ pub fn row_ends_where_written(
   format.read_at(text, start) is some((found, next)) and found == row and next == end
 }
 
-spec fn is_preset(table: RowTable) -> Bool {
+spec fn is_row_preset(table: RowTable) -> Bool {
   table == presets.csv_rows or table == presets.tsv_rows or table == presets.spreadsheet_tsv_rows
 }
 
-// The presets are accepted, and carry any rows that have fields.
-pub fn presets_carry_any_rows(table: RowTable, rows: [List<Text>]) -> Bool {
-  proved require is_preset(table)
+// The presets for rows are accepted, and carry any rows that have fields.
+pub fn row_presets_carry_any_rows(table: RowTable, rows: [List<Text>]) -> Bool {
+  proved require is_row_preset(table)
 
   claim if every row in rows { row.size > 0 } { succeeds and result }
 
@@ -118,9 +118,9 @@ pub fn presets_carry_any_rows(table: RowTable, rows: [List<Text>]) -> Bool {
   format.read(text) == rows
 }
 
-// With a preset, a text that reads as some rows then reads as those and the one that's appended.
-pub fn presets_keep_rows_apart(table: RowTable, before: Str, row: List<Text>) -> Bool {
-  proved require is_preset(table)
+// With a preset for rows, a text that reads as some rows then reads as those and the appended one.
+pub fn row_presets_keep_rows_apart(table: RowTable, before: Str, row: List<Text>) -> Bool {
+  proved require is_row_preset(table)
 
   claim if row.size > 0 { succeeds and result }
 

@@ -342,19 +342,19 @@ internal fn Escaper.read_content(self, input: Str, start: Size) -> (Text, Size) 
 
   claim if fails Fault(fault) { start <= fault.at and input.is_boundary(fault.at) }
   claim if succeeds {
-    @is_content(input, start, result.1, result.0) and not @has_number_at(input, result.1)
+    @is_content(input, start, result.1, result.0) and not @number_begins_at(input, result.1)
   }
 
   // It only fails for a malformed number.
   claim if fails Fault(fault) {
     (any text: Text { @is_content(input, start, fault.at, text) })
-      and @has_number_at(input, fault.at)
+      and @number_begins_at(input, fault.at)
       and fault.reason == @reason_at(input, fault.at)
   }
 
   claim every content: Text {
     every stop: Size {
-      if @is_content(input, start, stop, content) and not @has_number_at(input, stop) {
+      if @is_content(input, start, stop, content) and not @number_begins_at(input, stop) {
         succeeds and result.0 == content and result.1 == stop
       }
     }
@@ -416,9 +416,9 @@ fn Escaper.read_escape(self, input: Str, at: Size) -> (Char, Size)? fails Fault 
   }
 
   claim if succeeds and result is some((char, end)) { @is_escape(input, at, end, char) }
-  claim if succeeds and result is none { not @has_number_at(input, at) }
+  claim if succeeds and result is none { not @number_begins_at(input, at) }
   claim if fails Fault(fault) {
-    fault.at == at and fault.reason == @reason_at(input, at) and @has_number_at(input, at)
+    fault.at == at and fault.reason == @reason_at(input, at) and @number_begins_at(input, at)
   }
 
   claim every char: Char {
@@ -465,7 +465,7 @@ fn Escaper.read_escape(self, input: Str, at: Size) -> (Char, Size)? fails Fault 
 // Returns where the quotation ends, given a place that has neither plain text nor an escape.
 fn Escaper.pass_closing(self, input: Str, at: Size) -> Size fails Fault {
   require input.is_boundary(at)
-  proved require not @has_number_at(input, at)
+  proved require not @number_begins_at(input, at)
 
   claim succeeds == @is_closing(input, at)
   claim if succeeds { result == at + @close.size }
@@ -479,7 +479,7 @@ fn Escaper.pass_closing(self, input: Str, at: Size) -> Size fails Fault {
 // Describes a place where the content stops, and shouldn't.
 internal fn Escaper.fault_at(self, input: Str, at: Size) -> Fault {
   require input.is_boundary(at)
-  proved require not @has_number_at(input, at)
+  proved require not @number_begins_at(input, at)
 
   claim result.at == at and result.reason == @reason_at(input, at)
 
@@ -532,20 +532,20 @@ internal fn Escaper.closing_runs_into(self, next: Char) -> Bool {
 // It has the table's delimiters, escaped characters, spellings, numbers and restrictions, and no
 // others. So what's claimed of an Escaper holds of the table that it came from.
 pub spec fn Escaper.is_from(self, table: EscapeTable) -> Bool {
-  rows = table.escapes + table.aliases
+  readable = table.escapes + table.aliases
   @open == table.open
     and @close == table.close
     and @forbidden.is_from(table.forbidden_texts, table.forbidden_chars)
     and (every char: Char { @escaped.has(char) == is_escaped(table, char) })
-    and (every row in table.escapes {
-      @written.get(row.char) is some(spelling) and spelling == row.spelling
+    and (every escape in table.escapes {
+      @written.get(escape.char) is some(spelling) and spelling == escape.spelling
     })
     and (every char, _ in @written {
-      any row in table.escapes { row.char == char }
+      any escape in table.escapes { escape.char == char }
     })
-    and (every row in rows { @spellings.meaning(row.spelling) == row.char })
+    and (every escape in readable { @spellings.meaning(escape.spelling) == escape.char })
     and (every bytes: List<u8> {
-      if @spellings.meaning(bytes) is not none { has_spelling(rows, bytes) }
+      if @spellings.meaning(bytes) is not none { has_spelling(readable, bytes) }
     })
     and if table.numeric is some(form) {
       @numeric is some(numeric) and numeric.has_form(form)

@@ -107,7 +107,7 @@ pub fn Numeric.read(self, input: [u8], at: Size) -> (Char, Size) fails Fault {
   claim if fails Fault(fault) {
     fault.at == at
       and fault.reason
-        == if @numerals.has_number_at(input, at) { :not_a_character } else { :bad_escape }
+        == if @numerals.has_whole_number_at(input, at) { :not_a_character } else { :bad_escape }
   }
 
   claim every char: Char {

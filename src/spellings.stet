@@ -3,7 +3,7 @@
 import ./refusal { Refusal }
 import ./rules/tables { is_flaw_of_spellings }
 
-// One row of a table: a character, and the text that stands for it.
+// A character, and the text that stands for it.
 pub data Escape { char: Char, spelling: Text }
 
 // No spelling begins another, so at most one can match at any place. A match costs one lookup for

@@ -12,7 +12,7 @@ test "a spelling can't be empty" {
   expect Spellings([escape('a', "")]) fails :empty_spelling('a')
 }
 
-test "two characters can't share a spelling, but a row may be repeated" {
+test "two characters can't share a spelling, but an escape may be repeated" {
   expect Spellings([escape('a', "%x"), escape('b', "%x")]) fails :ambiguous_spellings("%x", "%x")
   expect Spellings([escape('a', "%x"), escape('a', "%x")]) succeeds
 }

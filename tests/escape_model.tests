@@ -35,12 +35,12 @@ pub fn model_decode(table: EscapeTable, input: Str) -> Decoded {
   :fault(Fault { at, reason: reason_for(table, rest) })
 }
 
-// Whether the row's spelling could be taken for a number that isn't just its own character's.
-pub fn clashes_with_number(table: EscapeTable, row: Escape) -> Bool {
+// Whether the escape's spelling could be taken for a number that isn't just its own character's.
+pub fn clashes_with_number(table: EscapeTable, escape: Escape) -> Bool {
   form = table.numeric else return false
-  whole = Piece { char: row.char, size: row.spelling.size }
-  if numeric_pieces(form, row.spelling).has(whole) { return false }
-  form.prefix.starts_with(row.spelling) or has_first_digit(table, row.spelling)
+  whole = Piece { char: escape.char, size: escape.spelling.size }
+  if numeric_pieces(form, escape.spelling).has(whole) { return false }
+  form.prefix.starts_with(escape.spelling) or has_first_digit(table, escape.spelling)
 }
 
 // A character, and how many bytes of the input stand for it.
@@ -50,8 +50,8 @@ pub data Piece { char: Char, size: Int }
 pub fn first_pieces(table: EscapeTable, rest: Str) -> List<Piece> {
   char = rest.char_list().first() else return []
   var pieces = (table.escapes + table.aliases)
-    .filter(row => rest.starts_with(row.spelling))
-    .map(row => Piece { char: row.char, size: row.spelling.size })
+    .filter(escape => rest.starts_with(escape.spelling))
+    .map(escape => Piece { char: escape.char, size: escape.spelling.size })
 
   if not is_escaped(table, char) { pieces.push(Piece { char, size: char.utf8_size() }) }
   form = table.numeric else return pieces
@@ -71,7 +71,7 @@ fn numeric_pieces(form: NumericEscape, rest: Str) -> List<Piece> {
 }
 
 pub fn is_escaped(table: EscapeTable, char: Char) -> Bool {
-  table.escapes.any(row => row.char == char)
+  table.escapes.any(escape => escape.char == char)
     or table.numeric is some(form) and form.ranges.any(range => range.first <= char <= range.last)
 }
 
@@ -122,7 +122,7 @@ fn char_for(numbers: [Int], unit: Unit) -> Char? {
 // Why the decoder can't go on with `rest`.
 pub fn reason_for(table: EscapeTable, rest: Str) -> Reason {
   char = rest.char_list().first() else return :not_closed
-  var openings = (table.escapes + table.aliases).map(row => row.spelling)
+  var openings = (table.escapes + table.aliases).map(escape => escape.spelling)
   if table.numeric is some(form) {
     if first_number(form, rest) is not none { return :not_a_character }
     openings.push(form.prefix)

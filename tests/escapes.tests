@@ -69,7 +69,7 @@ test "a table that would break a promise is refused" {
   expect Escaper(quoted_by("", [escape('%', "%a"), escape('%', "%b")])) fails :spelled_twice('%')
 }
 
-test "a row may be repeated exactly" {
+test "an escape may be repeated exactly" {
   repeats = EscapeTable { escapes: entities.escapes + entities.escapes, aliases: entities.escapes }
   expect Escaper(repeats).encode("<&") == "&lt;&amp;"
 }

@@ -35,10 +35,11 @@ test "any other spelling that begins as a number does is refused" {
   expect Escaper(html(spelling)) fails :ambiguous_with_number(named) and named == spelling
 }
 
-// A table that's accepted has to read any mix of the row, numbers and delimiters as the model does.
-fn expect_safe(table: EscapeTable, row: Escape) {
+// A table that's accepted has to read any mix of the escape, numbers and delimiters as the model
+// does.
+fn expect_safe(table: EscapeTable, escape: Escape) {
   escaper = Escaper(table)
-  for text in joinings(3, ["{row.char}", "%", "0", ";"]) {
+  for text in joinings(3, ["{escape.char}", "%", "0", ";"]) {
     quoted = escaper.encode(text)
     expect escaper.decode(quoted) == text
     if table.close != "" {
@@ -46,7 +47,7 @@ fn expect_safe(table: EscapeTable, row: Escape) {
     }
   }
 
-  for input in joinings(3, [row.spelling[..], "%", "0", ";"]) {
+  for input in joinings(3, [escape.spelling[..], "%", "0", ";"]) {
     expect real_decode(escaper, input) == model_decode(table, input)
   }
 }
@@ -63,16 +64,16 @@ test "a spelling or an alias is refused just if it clashes with a number, and is
   var own_numbers = 0
   for spelling in joinings(2, parts.map(part => part[..])).filter(text => text.starts_with("%")) {
     for char in "<é😀".chars {
-      row = Escape { char, spelling }
+      escape = Escape { char, spelling }
       for table in [
-        EscapeTable { ..base, escapes: [row] },
-        EscapeTable { ..base, aliases: [row] },
+        EscapeTable { ..base, escapes: [escape] },
+        EscapeTable { ..base, aliases: [escape] },
       ] {
-        if clashes_with_number(table, row) {
+        if clashes_with_number(table, escape) {
           expect Escaper(table) fails :ambiguous_with_number(named) and named == spelling
         } else {
           own_numbers += 1
-          expect_safe(table, row)
+          expect_safe(table, escape)
         }
       }
     }

@@ -19,9 +19,9 @@ fn small_escape_tables() -> List<EscapeTable> {
         table = EscapeTable { close, numeric, escapes: [Escape { char: 'a', spelling: first }] }
         tables.push(table)
         for second in short {
-          row = Escape { char: 'é', spelling: second }
-          tables.push(EscapeTable { ..table, escapes: table.escapes + [row] })
-          tables.push(EscapeTable { ..table, aliases: [row] })
+          escape = Escape { char: 'é', spelling: second }
+          tables.push(EscapeTable { ..table, escapes: table.escapes + [escape] })
+          tables.push(EscapeTable { ..table, aliases: [escape] })
         }
       }
     }

@@ -36,7 +36,8 @@ spec fn Escaper.is_escape_at(self, input: [u8], at: Int, char: Char) -> Bool {
   @escaped.has(char) and appears_at(input, @escape_of(char), at)
 }
 
-internal spec fn Escaper.has_number_at(self, input: Str, at: Size) -> Bool {
+// A number's prefix and a digit are at `at`, whether or not the rest of the number is.
+internal spec fn Escaper.number_begins_at(self, input: Str, at: Size) -> Bool {
   at <= input.size and @numeric is some(form) and form.numerals.begins_at(input, at)
 }
 
@@ -47,7 +48,9 @@ spec fn Escaper.is_read_as_written(self, input: Str, at: Size, char: Char) -> Bo
       at + spelling.size <= input.size
         and @spellings.meaning(input.bytes[at..at + spelling.size]) == char
     } else {
-      @has_number_at(input, at) and @numeric is some(form) and form.is_written_at(input, at, char)
+      @number_begins_at(input, at)
+        and @numeric is some(form)
+        and form.is_written_at(input, at, char)
     }
 }
 
@@ -73,7 +76,7 @@ proof fn spelling_agrees_with_number(
   char: Char,
 ) {
   require at < end <= input.size, escaper.spellings.meaning(input.bytes[at..end]) == char
-  require escaper.has_number_at(input, at)
+  require escaper.number_begins_at(input, at)
 
   claim escaper.numeric is some(form) and form.spells(input, at, end, char)
 
@@ -210,7 +213,7 @@ proof fn closing_halts(escaper: Escaper, input: Str, at: Size, next: Char) {
 pub proof fn byte_stays_out(escaper: Escaper, table: EscapeTable, text: Str, byte: u8) {
   require escaper.is_from(table), table.numeric is none
   require not (table.open.bytes + text.bytes + table.close.bytes).has(byte)
-  require every row in table.escapes { not row.spelling.bytes.has(byte) }
+  require every escape in table.escapes { not escape.spelling.bytes.has(byte) }
 
   claim not escaper.encoding(text).has(byte)
 

@@ -25,7 +25,10 @@ pub spec fn Escaper.is_fault_of_whole(self, input: [u8], fault: Fault) -> Bool {
 
 internal spec fn Escaper.reason_at(self, input: [u8], at: Int) -> Reason {
   char = char_in(input, at) else return :not_closed
-  if @numeric is some(form) and form.numerals.has_number_at(input, at) { return :not_a_character }
+  if @numeric is some(form) and form.numerals.has_whole_number_at(input, at) {
+    return :not_a_character
+  }
+
   if @is_lead(char) { :bad_escape } else { :unescaped(char) }
 }
 

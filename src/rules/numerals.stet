@@ -24,7 +24,7 @@ pub spec fn Numerals.value_of(self, input: [u8], at: Int, end: Int) -> Int {
   value_of_digits(input[at + @prefix.size..end - @suffix.size], @digits.radix)
 }
 
-pub spec fn Numerals.has_number_at(self, input: [u8], at: Int) -> Bool {
+pub spec fn Numerals.has_whole_number_at(self, input: [u8], at: Int) -> Bool {
   any end: Size { @is_number(input, at, end) }
 }
 

@@ -11,38 +11,39 @@ import ../rows { RowTable }
 import ../spellings { Escape }
 
 pub spec fn is_flaw_of_escaper(table: EscapeTable, refusal: Refusal) -> Bool {
-  rows = table.escapes + table.aliases
+  readable = table.escapes + table.aliases
   match refusal {
     :spelled_twice(char) => is_spelled_twice(table.escapes, char)
     :unescapable_delimiter(char) => char_in(table.close, 0) == char and not is_escaped(table, char)
-    :imitable_escape(escape) => (has_spelling(rows, escape)
-        or table.numeric is some(form) and form.prefix == escape)
-      and not (char_in(escape, 0) is some(lead) and is_escaped(table, lead))
-    :hidden_delimiter(escape) => has_spelling(rows, escape)
-        and table.close.bytes.starts_with(escape)
-      or table.numeric is some(form)
-        and form.prefix == escape
-        and begins_as_number(table.close, form)
+    :imitable_escape(text) => (has_spelling(readable, text)
+        or table.numeric is some(form) and form.prefix == text)
+      and not (char_in(text, 0) is some(lead) and is_escaped(table, lead))
+    :hidden_delimiter(text) => has_spelling(readable, text) and table.close.bytes.starts_with(text)
+      or table.numeric is some(form) and form.prefix == text and begins_as_number(table.close, form)
     :ambiguous_with_number(spelling) => table.numeric is some(form)
       and (form.prefix.bytes.starts_with(spelling) or begins_as_number(spelling, form))
-      and any row in rows { row.spelling == spelling and not is_own_number(row, form) }
-    else => is_flaw_of_spellings(rows, refusal)
+      and any escape in readable {
+        escape.spelling == spelling and not is_own_number(escape, form)
+      }
+    else => is_flaw_of_spellings(readable, refusal)
       or is_flaw_of_ranges(table.forbidden_chars, refusal)
       or table.numeric is some(form) and is_flaw_of_number(form, refusal)
   }
 }
 
-pub spec fn is_flaw_of_spellings(rows: [Escape], refusal: Refusal) -> Bool {
+pub spec fn is_flaw_of_spellings(escapes: [Escape], refusal: Refusal) -> Bool {
   match refusal {
-    :empty_spelling(char) => any row in rows { row.char == char and row.spelling.size == 0 }
+    :empty_spelling(char) => any escape in escapes {
+      escape.char == char and escape.spelling.size == 0
+    }
     :ambiguous_spellings(short, long) => if short == long {
-      any row in rows {
-        any other in rows {
-          row.spelling == short and other.spelling == short and row.char != other.char
+      any escape in escapes {
+        any other in escapes {
+          escape.spelling == short and other.spelling == short and escape.char != other.char
         }
       }
     } else {
-      has_spelling(rows, short) and has_spelling(rows, long) and long.bytes.starts_with(short)
+      has_spelling(escapes, short) and has_spelling(escapes, long) and long.bytes.starts_with(short)
     }
     else => false
   }
@@ -55,7 +56,7 @@ pub spec fn is_flaw_of_number(form: NumericEscape, refusal: Refusal) -> Bool {
       form.width is none and (form.suffix.size == 0 or digit_of(form.suffix[0]) < form.digits.radix)
     :too_few_digits(number) => form.width is some(width)
       and digits_needed(number, form.digits) > width
-      and (width == 0 and number == 0 or has_number(form, number))
+      and (width == 0 and number == 0 or has_first_number(form, number))
     else => is_flaw_of_ranges(form.ranges, refusal)
   }
 }
@@ -67,7 +68,7 @@ pub spec fn is_flaw_of_ranges(ranges: [CharRange], refusal: Refusal) -> Bool {
 }
 
 // Some character in the form's ranges begins with this number.
-pub spec fn has_number(form: NumericEscape, number: Int) -> Bool {
+pub spec fn has_first_number(form: NumericEscape, number: Int) -> Bool {
   any range in form.ranges {
     any char: Char {
       range.first <= char <= range.last and first_number(char, form.unit) == number
@@ -141,32 +142,32 @@ pub spec fn runs_into_escape(table: EscapeTable, next: u8) -> Bool {
 }
 
 pub spec fn starts_escape(table: EscapeTable, bytes: [u8]) -> Bool {
-  (any row in table.escapes + table.aliases { row.spelling.bytes.starts_with(bytes) })
+  (any escape in table.escapes + table.aliases { escape.spelling.bytes.starts_with(bytes) })
     or table.numeric is some(form)
       and (form.prefix.bytes.starts_with(bytes) or begins_as_number(bytes, form))
 }
 
 pub spec fn leads_escape(table: EscapeTable, char: Char) -> Bool {
-  (any row in table.escapes + table.aliases { char_in(row.spelling, 0) == char })
+  (any escape in table.escapes + table.aliases { char_in(escape.spelling, 0) == char })
     or table.numeric is some(form) and char_in(form.prefix, 0) == char
 }
 
 pub spec fn is_escaped(table: EscapeTable, char: Char) -> Bool {
-  (any row in table.escapes { row.char == char })
+  (any escape in table.escapes { escape.char == char })
     or table.numeric is some(form)
       and any range in form.ranges { range.first <= char <= range.last }
 }
 
-pub spec fn is_spelled_twice(rows: [Escape], char: Char) -> Bool {
-  any row in rows {
-    any other in rows {
-      row.char == char and other.char == char and row.spelling != other.spelling
+pub spec fn is_spelled_twice(escapes: [Escape], char: Char) -> Bool {
+  any escape in escapes {
+    any other in escapes {
+      escape.char == char and other.char == char and escape.spelling != other.spelling
     }
   }
 }
 
-pub spec fn has_spelling(rows: [Escape], bytes: [u8]) -> Bool {
-  any row in rows { row.spelling.bytes == bytes }
+pub spec fn has_spelling(escapes: [Escape], bytes: [u8]) -> Bool {
+  any escape in escapes { escape.spelling.bytes == bytes }
 }
 
 pub spec fn begins_as_number(bytes: [u8], form: NumericEscape) -> Bool {
@@ -175,9 +176,9 @@ pub spec fn begins_as_number(bytes: [u8], form: NumericEscape) -> Bool {
     and digit_of(byte) < form.digits.radix
 }
 
-// The whole of the row's spelling is its character's numbers, however their digits are written.
-pub spec fn is_own_number(row: Escape, form: NumericEscape) -> Bool {
+// The whole of the escape's spelling is its character's numbers, however their digits are written.
+pub spec fn is_own_number(escape: Escape, form: NumericEscape) -> Bool {
   any numeric: Numeric {
-    numeric.has_form(form) and numeric.spells(row.spelling, 0, row.spelling.size, row.char)
+    numeric.has_form(form) and numeric.spells(escape.spelling, 0, escape.spelling.size, escape.char)
   }
 }
