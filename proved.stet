@@ -134,23 +134,23 @@ pub fn row_presets_keep_rows_apart(table: RowTable, before: Str, row: List<Text>
 }
 
 // A file gives the same rows with a byte order mark as without, or else it fails both ways. One
-// that begins with U+FEFF has its mark already.
-pub fn mark_changes_no_rows(table: RowTable, file: Str) -> Bool {
+// that begins with U+FEFF has one already.
+pub fn byte_order_mark_changes_no_rows(table: RowTable, file: Str) -> Bool {
   require table.skips_byte_order_mark, not file.starts_with("\u{feff}")
 
   claim never panics except ["deep recursion"]
   claim result
 
   format = Rows(table) catch _ { return true }
-  marked = "\u{feff}" + file
+  with_bom = "\u{feff}" + file
   rows = format.read(file) catch _ {
-    found = format.read(marked) catch _ { return true }
-    proof rows_move(format, marked, file, 3, -3, found)
+    found = format.read(with_bom) catch _ { return true }
+    proof rows_move(format, with_bom, file, 3, -3, found)
     return false
   }
 
-  proof rows_move(format, file, marked, 0, 3, rows)
-  (format.read(marked) == rows) catch _ { false }
+  proof rows_move(format, file, with_bom, 0, 3, rows)
+  (format.read(with_bom) == rows) catch _ { false }
 }
 
 // The rest are about the harm that the presets' restrictions are there to prevent. Each is in terms

@@ -236,14 +236,14 @@ pub fn Rows.append(self, edit out: Text, row: [Text]) fails Unwritable {
 
 // Whether the text has a last row that another would run into.
 fn Rows.lacks_ending(self, text: Str) -> Bool {
-  @pass_mark(text, 0) < text.size and not @endings.any(ending => text.ends_with(ending))
+  @pass_byte_order_mark(text, 0) < text.size and not @endings.any(ending => text.ends_with(ending))
 }
 
 // Where quotes couldn't keep U+FEFF from byte 0, the reader is given another to skip.
 fn Rows.protect_start(self, edit text: Text) {
   claim text == @as_input(old text)
 
-  if @finds_mark(text) { text.insert(0, byte_order_mark) }
+  if @finds_byte_order_mark(text) { text.insert(0, byte_order_mark) }
 }
 
 fn Rows.obstacle_in(self, row: [Text]) -> Obstacle? {
@@ -288,7 +288,7 @@ fn Rows.goes_bare(self, field: Str, field_count: Size, is_first: Bool) -> Bool {
   @quoting == :when_needed
     and @opener is not none
     and not (field_count == 1 and field.is_empty())
-    and not (is_first and @finds_mark(field))
+    and not (is_first and @finds_byte_order_mark(field))
     and @needs_quotes.find_or_end(field, 0) == field.size
 }
 
@@ -307,10 +307,10 @@ pub fn Rows.read(self, input: Str) -> List<List<Text>> fails RowFault {
     if @are_rows(input, first, input.size, whole) { succeeds and result == whole }
   }
 
-  var rows = List<List<Text>>(), at = @pass_mark(input, 0)
+  var rows = List<List<Text>>(), at = @pass_byte_order_mark(input, 0)
   while at < input.size {
     decreases input.size - at
-    invariant @are_rows(input, first, at, rows)  // All between any mark and here has been read.
+    invariant @are_rows(input, first, at, rows)  // Every row before `at` has been read.
     invariant every whole: List<List<Text>> {
       if @are_rows(input, first, input.size, whole) {
         rows.is_prefix_of(whole) and @are_rows(input, at, input.size, whole[rows.size..])
@@ -352,22 +352,22 @@ pub fn Rows.read_at(self, input: Str, start: Size) -> (List<Text>, Size)? fails 
     }
   }
 
-  at = @pass_mark(input, start)
+  at = @pass_byte_order_mark(input, start)
   if at == input.size { none } else { @read_row(input, at, 0) }
 }
 
 // Returns where a row begins, if it's read from `at`.
-fn Rows.pass_mark(self, input: Str, at: Size) -> Size {
+fn Rows.pass_byte_order_mark(self, input: Str, at: Size) -> Size {
   require input.is_boundary(at)
 
   claim result == @row_start(input, at) and input.is_boundary(result)
 
-  if at == 0 and @finds_mark(input) { byte_order_mark.size } else { at }
+  if at == 0 and @finds_byte_order_mark(input) { byte_order_mark.size } else { at }
 }
 
 // Whether the reader would skip the first character, if this text began its input.
-fn Rows.finds_mark(self, text: Str) -> Bool {
-  claim result == @is_marked(text)
+fn Rows.finds_byte_order_mark(self, text: Str) -> Bool {
+  claim result == @has_byte_order_mark(text)
 
   @skips_byte_order_mark and text.starts_with(byte_order_mark)
 }

@@ -6,7 +6,7 @@ import quoting/presets
 
 const size = 8_000_000
 const time_limit = 60s
-const mark = "\u{feff}"
+const bom = "\u{feff}"  // The byte order mark.
 
 fn repeated(part: Str) -> Text { part.repeat(size / part.size) }
 
@@ -58,8 +58,8 @@ fn awkward_rows_pass(name: Str, format: Rows) -> Bool {
   results = [
     round_trips("{name}, prose", format, List.filled(size / 50, prose)),
     round_trips("{name}, empty rows", format, List.filled(size / 4, [""])),
-    round_trips("{name}, rows of marks", format, List.filled(size / 8, [mark])),
-    round_trips("{name}, one field of marks", format, [[repeated(mark)]]),
+    round_trips("{name}, rows of U+FEFF", format, List.filled(size / 8, [bom])),
+    round_trips("{name}, one field of U+FEFF", format, [[repeated(bom)]]),
     round_trips("{name}, one row of many fields", format, [List.filled(size / 2, "a")]),
     round_trips("{name}, one plain field", format, [[repeated("é")]]),
     round_trips("{name}, one field of structure", format, [[repeated("\"\\,\t\r\n§")]]),
@@ -102,9 +102,9 @@ fn malformed_rows_pass() -> Bool {
       field: size / 4,
     ),
     rejects(
-      "CSV, after a mark",
+      "CSV, after U+FEFF",
       csv,
-      mark + repeated("a,b\n"),
+      bom + repeated("a,b\n"),
       "\r",
       :unquoted('\r'),
       row: size / 4,

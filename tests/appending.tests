@@ -2,7 +2,7 @@
 
 import quoting { Escape, EscapeTable, RowFault, RowTable, Rows, Unwritable }
 import quoting/presets { csv_rows, spreadsheet_tsv_rows, tsv_rows }
-import ./helpers { joinings, mark }
+import ./helpers { bom, joinings }
 
 test "a row begins after the ending that the text lacked" {
   csv = Rows(csv_rows)
@@ -26,16 +26,16 @@ test "an empty last field stays empty" {
 }
 
 test "no ending is added to a text that has one, or has no rows" {
-  before = each("", "a\n", "a\r\n", mark)
+  before = each("", "a\n", "a\r\n", bom)
   var out: Text = before
   Rows(csv_rows).append(edit out, ["b"])
   expect out == "{before}b\r\n"
 }
 
-test "a mark that isn't skipped is a row, and gets its ending" {
+test "a byte order mark that isn't skipped is a row, and gets its ending" {
   (table, before) = each(
-    (RowTable { ..csv_rows, skips_byte_order_mark: false }, mark.repeat(1)),
-    (csv_rows, mark.repeat(2)),
+    (RowTable { ..csv_rows, skips_byte_order_mark: false }, bom.repeat(1)),
+    (csv_rows, bom.repeat(2)),
   )
   var out = copy before
   Rows(table).append(edit out, ["b"])
@@ -91,8 +91,8 @@ test "nor does it notice an escape or a closing delimiter that ends like an endi
 test "with a preset, any text that reads as rows then reads as those and the appended one" {
   table = each(csv_rows, tsv_rows, spreadsheet_tsv_rows)
   format = Rows(table)
-  samples: List<List<Text>> = [["n"], [""], ["", ""], [mark], ["\"\r", "\n"]]
-  for text in joinings(5, [mark, "n", `"`, `\`, "{table.separator}", "\r", "\n"]) {
+  samples: List<List<Text>> = [["n"], [""], ["", ""], [bom], ["\"\r", "\n"]]
+  for text in joinings(5, [bom, "n", `"`, `\`, "{table.separator}", "\r", "\n"]) {
     rows = format.read(text) catch _ { continue }
     for row in samples {
       var out = copy text

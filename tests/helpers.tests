@@ -3,7 +3,8 @@ import quoting/presets
 
 pub type Decoded = text(Text) | fault(Fault)
 
-pub const mark = "\u{feff}"
+// The byte order mark.
+pub const bom = "\u{feff}"
 
 // Every text that's made of at most `count` of the parts.
 pub fn joinings(count: Size, parts: [Str]) -> List<Text> {

@@ -1,6 +1,6 @@
 import quoting { Escape, EscapeTable, RowFault, RowTable, Rows }
 import quoting/presets { csv, csv_rows, tsv_rows }
-import ./helpers { mark, piped_rows, shell_rows }
+import ./helpers { bom, piped_rows, shell_rows }
 
 test "CSV reads back as it was written" {
   expect Rows(csv_rows).read("id,name\r\n12,\"Smith, J\"\r\n\"12\"\" vinyl\",\r\n\"\"\r\n")
@@ -40,7 +40,7 @@ test "a row that's cut short is only a fault if what's left is malformed" {
 }
 
 test "CSV with semicolons is misread with no fault, unless the table has that separator" {
-  file = "{mark}name;price\r\ntea;1,50"
+  file = "{bom}name;price\r\ntea;1,50"
   expect Rows(csv_rows).read(file) == [["name;price"], ["tea;1", "50"]]
   expect Rows(RowTable { ..csv_rows, separator: ';' }).read(file)
     == [["name", "price"], ["tea", "1,50"]]

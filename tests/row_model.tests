@@ -7,7 +7,7 @@ import quoting {
 }
 import quoting/presets
 import ./escape_model { first_pieces, has_first_digit, is_escaped, reason_for }
-import ./helpers { joinings, mark, piped_rows }
+import ./helpers { bom, joinings, piped_rows }
 
 fn endings_of(table: RowTable) -> List<Text> { [table.ending] + table.other_endings }
 
@@ -63,18 +63,18 @@ fn model_write(table: RowTable, rows: [List<Text>]) -> Text {
   escaper = Escaper(table.fields)
   var text = ""
   for row in rows { text.add(model_line(table, escaper, row, text == "")) }
-  if is_skipped(table, text) { mark + text } else { text }
+  if is_skipped(table, text) { bom + text } else { text }
 }
 
 // All that comes before a row that's appended to this text.
 fn model_lead_in(table: RowTable, text: Str) -> Text {
-  if text == "" or text == mark and table.skips_byte_order_mark { return text }
+  if text == "" or text == bom and table.skips_byte_order_mark { return text }
   if endings_of(table).any(ending => text.ends_with(ending)) { text } else { text + table.ending }
 }
 
-// The text begins with a mark that the table skips.
+// The text begins with a byte order mark that the table skips.
 fn is_skipped(table: RowTable, text: Str) -> Bool {
-  table.skips_byte_order_mark and text.starts_with(mark)
+  table.skips_byte_order_mark and text.starts_with(bom)
 }
 
 fn is_field_end(table: RowTable, rest: Str) -> Bool {
@@ -281,23 +281,23 @@ test "the presets read what the model does, on longer inputs" {
 }
 
 // U+FEFF is ordinary in some of these, and in others it's escaped, structural or a delimiter.
-fn tables_for_marks() -> List<RowTable> {
+fn tables_for_bom() -> List<RowTable> {
   escapes = piped_rows.fields.escapes + [Escape { char: '\u{feff}', spelling: `\a` }]
-  led_by_mark: List<Escape> = [
-    Escape { char: '\u{feff}', spelling: "{mark}{mark}" },
-    Escape { char: '|', spelling: "{mark}a" },
-    Escape { char: '\n', spelling: "{mark}|" },
+  led_by_bom: List<Escape> = [
+    Escape { char: '\u{feff}', spelling: "{bom}{bom}" },
+    Escape { char: '|', spelling: "{bom}a" },
+    Escape { char: '\n', spelling: "{bom}|" },
   ]
 
   var tables = List<RowTable>()
   for fields in [
     presets.csv,
-    EscapeTable { ..presets.csv, open: mark },
+    EscapeTable { ..presets.csv, open: bom },
     piped_rows.fields,
     EscapeTable { escapes },
-    EscapeTable { escapes: led_by_mark },
+    EscapeTable { escapes: led_by_bom },
   ] {
-    for (separator, ending) in [('|', "\n"), ('\u{feff}', "\n"), ('|', mark)] {
+    for (separator, ending) in [('|', "\n"), ('\u{feff}', "\n"), ('|', bom)] {
       table = RowTable { fields, separator, ending, quoting: :when_needed }
       tables.extend([table, RowTable { ..table, skips_byte_order_mark: true }])
     }
@@ -307,21 +307,21 @@ fn tables_for_marks() -> List<RowTable> {
 }
 
 test "with U+FEFF in any role, a table is refused, writes and reads as the model does" {
-  expect tables_for_marks().count(model_accepts) == 18
-  for table in tables_for_marks() {
+  expect tables_for_bom().count(model_accepts) == 18
+  for table in tables_for_bom() {
     if not model_accepts(table) {
       expect Rows(table) fails _
       continue
     }
 
     rows = Rows(table)
-    for input in joinings(4, [mark, "a", `"`, `\`, "|", "\n"]) {
+    for input in joinings(4, [bom, "a", `"`, `\`, "|", "\n"]) {
       expected = model_read(table, input)
       expect real_read(rows, input) == expected
       expect read_one_by_one(rows, input) == expected
     }
 
-    for text in joinings(2, [mark, "a", "|"]) {
+    for text in joinings(2, [bom, "a", "|"]) {
       for row in [List.filled(1, text), List.filled(2, text)] {
         var appended = ""
         for _ in 0..2 { rows.append(edit appended, row) }
@@ -336,9 +336,9 @@ test "with U+FEFF in any role, a table is refused, writes and reads as the model
 test "every small table appends to any text as the model does, and the row reads back" {
   (tables, texts) = each(
     (small_row_tables(), joinings(3, alphabet)),
-    (tables_for_marks(), joinings(3, [mark, "a", `"`, `\`, "|", "\n"])),
+    (tables_for_bom(), joinings(3, [bom, "a", `"`, `\`, "|", "\n"])),
   )
-  samples: List<List<Text>> = [[""], [mark], ["aé", "b"]]
+  samples: List<List<Text>> = [[""], [bom], ["aé", "b"]]
   for table in tables.filter(model_accepts) {
     rows = Rows(table)
     for row in samples {
@@ -356,15 +356,15 @@ test "every small table appends to any text as the model does, and the row reads
   }
 }
 
-test "a file reads the same with the mark, except that its fault is three bytes later" {
+test "a file reads the same with the byte order mark, except that its fault is three bytes later" {
   (table, parts) = each(
-    (presets.csv_rows, [mark, "é", `"`, ",", "\r", "\n"]),
-    (presets.tsv_rows, [mark, "t", `\`, "\t", "\r", "\n"]),
-    (presets.spreadsheet_tsv_rows, [mark, ",", `"`, "\t", "\r", "\n"]),
+    (presets.csv_rows, [bom, "é", `"`, ",", "\r", "\n"]),
+    (presets.tsv_rows, [bom, "t", `\`, "\t", "\r", "\n"]),
+    (presets.spreadsheet_tsv_rows, [bom, ",", `"`, "\t", "\r", "\n"]),
   )
   rows = Rows(table)
-  for file in joinings(5, parts).filter(file => not file.starts_with(mark)) {
-    expect real_read(rows, mark + file) == match real_read(rows, file) {
+  for file in joinings(5, parts).filter(file => not file.starts_with(bom)) {
+    expect real_read(rows, bom + file) == match real_read(rows, file) {
       :rows(found) => Reading.rows(found)
       :fault(fault) => Reading.fault(RowFault { ..fault, at: fault.at + 3 })
     }
@@ -397,9 +397,9 @@ test "CSV rows agree with the csv library, both ways" {
   expect csv.rows(rows.write(samples), ',') == samples
 }
 
-test "so do they about the mark, which that library skips too" {
+test "so do they about the byte order mark, which that library skips too" {
   rows = Rows(presets.csv_rows)
-  file = mark + each("id,name\r\n", "\"id\",\"name\"\n", "a\n{mark}b")
+  file = bom + each("id,name\r\n", "\"id\",\"name\"\n", "a\n{bom}b")
   expect rows.read(file) == csv.rows(file, ',')
-  expect csv.rows(rows.write([["{mark}a", mark]]), ',') == [["{mark}a", mark]]
+  expect csv.rows(rows.write([["{bom}a", bom]]), ',') == [["{bom}a", bom]]
 }

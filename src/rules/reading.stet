@@ -5,11 +5,11 @@ part of rows
 
 // Where a row begins, if it's read from `at`. That's after a byte order mark that's skipped.
 pub spec fn Rows.row_start(self, input: [u8], at: Int) -> Int {
-  if at == 0 and @is_marked(input) { 3 } else { at }
+  if at == 0 and @has_byte_order_mark(input) { 3 } else { at }
 }
 
 // The input begins with the three bytes of U+FEFF, and the table skips them.
-spec fn Rows.is_marked(self, input: [u8]) -> Bool {
+spec fn Rows.has_byte_order_mark(self, input: [u8]) -> Bool {
   @skips_byte_order_mark and input.starts_with([0xef, 0xbb, 0xbf])
 }
 

@@ -5,7 +5,7 @@ part of rows
 
 // What's written for lines that begin an input, so that the reader skips none of them.
 pub spec fn Rows.as_input(self, lines: [u8]) -> [u8] {
-  if @is_marked(lines) { [0xef, 0xbb, 0xbf] + lines } else { lines }
+  if @has_byte_order_mark(lines) { [0xef, 0xbb, 0xbf] + lines } else { lines }
 }
 
 // What a text becomes when a row is appended to it.
@@ -60,7 +60,7 @@ spec fn Rows.is_written_bare(self, field: Str, count: Int, is_first: Bool) -> Bo
   @escaper.open.size > 0
     and @quoting == :when_needed
     and (field.size > 0 or count != 1)
-    and not (is_first and @is_marked(field))
+    and not (is_first and @has_byte_order_mark(field))
     and every at in 0..field.size { not @needs_quotes.is_at(field, at) }
 }
 
