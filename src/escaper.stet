@@ -13,7 +13,7 @@ import ./numerals { Numerals }
 import ./numeric { Numeric, NumericEscape, bytes_of, number_begins, numbers_move, spelled_in_place }
 import ./proofs/bytes { is_moved, part_moves, parts_appear }
 import ./refusal { Refusal }
-import ./rules/restrictions { comes_first, forbids }
+import ./rules/restrictions { comes_first, escaper_rules_out, is_carried, is_first_ruled_out }
 import ./rules/tables {
   has_spelling, is_escaped, is_flaw_of_escaper, is_spelled_twice, leads_escape, starts_escape,
 }
@@ -228,14 +228,14 @@ pub fn Escaper.encode_checked(self, text: Str) -> Text fails Unencodable {
   claim if succeeds { result == @encoding(text) }
   claim every table: EscapeTable {
     if @is_from(table) and fails Unencodable(found) {
-      rules_out(table, text, found.at, found.reason)
+      escaper_rules_out(table, text, found.at, found.reason)
     }
   }
 
   claim every table: EscapeTable {
     every at: Size {
       every reason: Restriction {
-        if @is_from(table) and rules_out(table, text, at, reason) {
+        if @is_from(table) and escaper_rules_out(table, text, at, reason) {
           fails Unencodable(found) and comes_first(found, at, reason)
         }
       }
@@ -552,28 +552,6 @@ pub spec fn Escaper.is_from(self, table: EscapeTable) -> Bool {
     } else {
       @numeric is none
     }
-}
-
-spec fn rules_out(table: EscapeTable, text: Str, at: Int, reason: Restriction) -> Bool {
-  forbids(table.forbidden_texts, table.forbidden_chars, text, at, reason)
-}
-
-pub spec fn is_carried(table: EscapeTable, text: Str) -> Bool {
-  opaque
-
-  every at: Size {
-    every reason: Restriction { not rules_out(table, text, at, reason) }
-  }
-}
-
-pub spec fn is_first_ruled_out(table: EscapeTable, text: Str, found: Unencodable) -> Bool {
-  opaque
-
-  rules_out(table, text, found.at, found.reason) and every at: Size {
-    every reason: Restriction {
-      if rules_out(table, text, at, reason) { comes_first(found, at, reason) }
-    }
-  }
 }
 
 // What the encoder writes for a text.

@@ -7,7 +7,7 @@ import ./fault { Fault, expect_end, follows, pass_opening }
 import ./forbidden { Forbidden, Restriction, Unencodable }
 import ./proofs/bytes { parts_appear }
 import ./refusal { Refusal }
-import ./rules/restrictions { comes_first, forbids }
+import ./rules/restrictions { comes_first, fence_rules_out }
 import ./rules/tables { is_flaw_of_fence }
 
 // A family of fences, as plain data. Both ends have a run of marks, of the same length:
@@ -83,10 +83,13 @@ pub fn Fence.encode_checked(self, text: Str) -> Text fails Unencodable {
   claim terminates
   claim if succeeds { result == @encoding(text) }
   claim if succeeds and @table.max_marks is some(limit) { @count_for(text) <= limit }
-  claim if fails Unencodable(found) { @rules_out(text, found.at, found.reason) }
+  claim if fails Unencodable(found) {
+    fence_rules_out(@table, text, @count_for(text), found.at, found.reason)
+  }
+
   claim every at: Size {
     every reason: Restriction {
-      if @rules_out(text, at, reason) {
+      if fence_rules_out(@table, text, @count_for(text), at, reason) {
         fails Unencodable(found) and comes_first(found, at, reason)
       }
     }
@@ -283,15 +286,6 @@ fn run_end(text: [u8], start: Size, mark: u8) -> Size {
 
 pub spec fn Fence.is_from(self, table: FenceTable) -> Bool { @table == table }
 
-// A text that gets too many marks is ruled out wherever it has a run of as many as are allowed.
-spec fn Fence.rules_out(self, text: Str, at: Int, reason: Restriction) -> Bool {
-  forbids(@table.forbidden_texts, @table.forbidden_chars, text, at, reason)
-    or reason == :too_many_marks
-      and @table.max_marks is some(limit)
-      and @count_for(text) > limit
-      and has_run(text, @table.mark, at, limit)
-}
-
 // What the encoder writes for a text.
 pub spec fn Fence.encoding(self, text: Str) -> [u8] { @wrapped(@count_for(text), @body_for(text)) }
 
@@ -321,6 +315,6 @@ spec fn Fence.body_for(self, text: Str) -> [u8] {
   }
 }
 
-spec fn has_run(text: [u8], mark: u8, first: Int, size: Int) -> Bool {
+pub spec fn has_run(text: [u8], mark: u8, first: Int, size: Int) -> Bool {
   0 <= first and first + size <= text.size and every at in first..first + size { text[at] == mark }
 }

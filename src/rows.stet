@@ -10,13 +10,14 @@ part proofs/extended_rows
 import ./char_set { CharSet, char_at, char_in }
 import ./escaper {
   EscapeTable, Escaper, body_is_content, content_moves, content_stays, encoding_is_quotation,
-  is_carried, is_first_ruled_out, quotation_ends_no_line, quotation_moves, quotation_stays,
+  quotation_ends_no_line, quotation_moves, quotation_stays,
 }
 import ./fault { Fault }
 import ./numeric { bytes_of }
 import ./proofs/bytes { is_moved, parts_appear }
 import ./refusal { Refusal }
 import ./row_failures { Obstacle, RowFault, Unwritable }
+import ./rules/restrictions { is_first_obstacle, is_writable }
 import ./rules/tables {
   endings_of, follows_field, is_flaw_of_endings, is_flaw_of_rows, is_flaw_of_structure,
   is_structural, needs_quotes,

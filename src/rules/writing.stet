@@ -1,5 +1,4 @@
-// What's written for rows, and which can't be written. The writer is proved to keep to these
-// definitions.
+// What's written for rows. The writer is proved to keep to these definitions.
 
 part of rows
 
@@ -62,17 +61,4 @@ spec fn Rows.is_written_bare(self, field: Str, count: Int, is_first: Bool) -> Bo
     and (field.size > 0 or count != 1)
     and not (is_first and @has_byte_order_mark(field))
     and every at in 0..field.size { not @needs_quotes.is_at(field, at) }
-}
-
-pub spec fn is_writable(table: RowTable, row: [Text]) -> Bool {
-  row.size > 0 and every field in row { is_carried(table.fields, field) }
-}
-
-pub spec fn is_first_obstacle(table: RowTable, row: [Text], obstacle: Obstacle) -> Bool {
-  match obstacle {
-    :no_fields => row.size == 0
-    :ruled_out(index, why) => index < row.size
-      and (every earlier in 0..index { is_carried(table.fields, row[earlier]) })
-      and is_first_ruled_out(table.fields, row[index], why)
-  }
 }
