@@ -281,40 +281,3 @@ fn run_end(text: [u8], start: Size, mark: u8) -> Size {
   while end < text.size and text[end] == mark { end += 1 }
   end
 }
-
-// The claims above are in terms of these definitions.
-
-pub spec fn Fence.is_from(self, table: FenceTable) -> Bool { @table == table }
-
-// What the encoder writes for a text.
-pub spec fn Fence.encoding(self, text: Str) -> [u8] { @wrapped(@count_for(text), @body_for(text)) }
-
-spec fn Fence.wrapped(self, count: Int, body: [u8]) -> [u8] {
-  marks = repeated_byte(@table.mark, count)
-  @table.open_before.bytes + marks + @table.open_after.bytes + body + @closing_for(count)
-}
-
-spec fn Fence.closing_for(self, count: Int) -> [u8] {
-  @table.close_before.bytes + repeated_byte(@table.mark, count) + @table.close_after.bytes
-}
-
-spec fn Fence.pads(self, text: Str) -> Bool {
-  pad = @table.padding else return false
-  if text.size == 0 { return true }
-  ends = [text[0], text[text.size - 1]]
-  ends.has(@table.mark) or text.size > 1 and ends.all(byte => byte == pad)
-}
-
-spec fn Fence.count_for(self, text: Str) -> Int { @marks_needed(text, @pads(text)) }
-
-spec fn Fence.body_for(self, text: Str) -> [u8] {
-  if @table.padding is some(pad) and @pads(text) {
-    [u8(pad)] + text.bytes + [u8(pad)]
-  } else {
-    text.bytes
-  }
-}
-
-pub spec fn has_run(text: [u8], mark: u8, first: Int, size: Int) -> Bool {
-  0 <= first and first + size <= text.size and every at in first..first + size { text[at] == mark }
-}

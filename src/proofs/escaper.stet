@@ -28,19 +28,6 @@ proof fn plain_run_is_copied(escaper: Escaper, text: Str, at: Int, stop: Int) {
   }
 }
 
-spec fn Escaper.closes_at(self, input: [u8], at: Int) -> Bool {
-  appears_at(input, @close, at) and @may_end_at(input, at + @close.size)
-}
-
-spec fn Escaper.is_escape_at(self, input: [u8], at: Int, char: Char) -> Bool {
-  @escaped.has(char) and appears_at(input, @escape_of(char), at)
-}
-
-// A number's prefix and a digit are at `at`, whether or not the rest of the number is.
-internal spec fn Escaper.number_begins_at(self, input: Str, at: Size) -> Bool {
-  at <= input.size and @numeric is some(form) and form.numerals.begins_at(input, at)
-}
-
 // The decoder finds the spelling or the number that the character was written with.
 spec fn Escaper.is_read_as_written(self, input: Str, at: Size, char: Char) -> Bool {
   @escaped.is_at(input, at)

@@ -1,7 +1,47 @@
-// Which input is a fenced text, and where the first fault of any other is. The decoder is proved to
-// keep to these definitions, which call none of its code.
+// What a Fence writes and reads. It's proved to keep to these definitions.
 
 part of fence
+
+pub spec fn Fence.is_from(self, table: FenceTable) -> Bool { @table == table }
+
+// Writing: the marks and the padding that a text gets.
+
+// What the encoder writes for a text.
+pub spec fn Fence.encoding(self, text: Str) -> [u8] { @wrapped(@count_for(text), @body_for(text)) }
+
+spec fn Fence.wrapped(self, count: Int, body: [u8]) -> [u8] {
+  marks = repeated_byte(@table.mark, count)
+  @table.open_before.bytes + marks + @table.open_after.bytes + body + @closing_for(count)
+}
+
+spec fn Fence.closing_for(self, count: Int) -> [u8] {
+  @table.close_before.bytes + repeated_byte(@table.mark, count) + @table.close_after.bytes
+}
+
+spec fn Fence.pads(self, text: Str) -> Bool {
+  pad = @table.padding else return false
+  if text.size == 0 { return true }
+  ends = [text[0], text[text.size - 1]]
+  ends.has(@table.mark) or text.size > 1 and ends.all(byte => byte == pad)
+}
+
+// This calls the encoder's own `marks_needed`, whose claims say exactly what the count is.
+spec fn Fence.count_for(self, text: Str) -> Int { @marks_needed(text, @pads(text)) }
+
+spec fn Fence.body_for(self, text: Str) -> [u8] {
+  if @table.padding is some(pad) and @pads(text) {
+    [u8(pad)] + text.bytes + [u8(pad)]
+  } else {
+    text.bytes
+  }
+}
+
+pub spec fn has_run(text: [u8], mark: u8, first: Int, size: Int) -> Bool {
+  0 <= first and first + size <= text.size and every at in first..first + size { text[at] == mark }
+}
+
+// Reading: which input is a fenced text, and where the first fault of any other is. These call none
+// of the decoder's code.
 
 // The input from `start` to `end` is an opening, a body and the first closing fence that has as
 // many marks, and `text` is that body without its padding.
