@@ -268,11 +268,11 @@ Otherwise the fault is on a character boundary, has the right reason, and is the
   then reads as those rows followed by yours (proved.stet).
 - The text has just the quotes, separators, endings and byte order mark that are described above.
   Writing fails just if a row has no fields or a field is ruled out, and names the first. A failed
-  append changes nothing (src/rules/writing.stet). The presets write any rows that have fields.
+  append changes nothing (src/rules/rows.stet). The presets write any rows that have fields.
 - With `shell` for its fields, every field is written in quotes (proved.stet).
 - `read` and `read_at` come to an end and never panic, on any input. They accept just the rows that
   the table describes. Otherwise they report the first fault, with the right reason, row and field
-  (src/rules/reading.stet).
+  (src/rules/rows.stet).
 - They skip a byte order mark just where that's described above, and every position counts from the
   start of the whole input.
 - If the table skips the mark, and a file doesn't begin with U+FEFF, `read` gives the same rows with

@@ -1,7 +1,6 @@
 // Writes and reads rows of fields, from a table that says how they're quoted and kept apart.
 
-part rules/writing
-part rules/reading
+part rules/rows
 part proofs/rows
 part proofs/written_rows
 part proofs/moved_rows
@@ -512,37 +511,4 @@ fn Rows.pass_ending(self, input: Str, at: Size) -> Size? {
 
   if at == input.size { return at }
   at + (try @endings.first_where(ending => input[at..].starts_with(ending))).size
-}
-
-// The claims above are in terms of these definitions.
-
-// It has the table's parts, and no others. So what's claimed of Rows holds of their table.
-pub spec fn Rows.is_from(self, table: RowTable) -> Bool {
-  @escaper.is_from(table.fields)
-    and @separator == table.separator
-    and @ending == table.ending
-    and @endings == endings_of(table)
-    and @quoting == table.quoting
-    and @skips_byte_order_mark == table.skips_byte_order_mark
-    and every char: Char { @needs_quotes.has(char) == needs_quotes(table, char) }
-}
-
-// No ending can be taken for the separator, for another ending, or for nothing.
-spec fn are_distinct(endings: [Text], separator: Char) -> Bool {
-  every ending in endings {
-    ending.size > 0 and char_in(ending, 0) != separator and every other in endings {
-      if other.bytes.starts_with(ending) { other == ending }
-    }
-  }
-}
-
-// After a field that isn't bare, this character can't be taken for more of it. Nor can it open one.
-spec fn stops_field(escaper: Escaper, char: Char) -> Bool {
-  if escaper.open.size == 0 { return escaper.escapes(char) and not escaper.is_lead(char) }
-  char_in(escaper.open, 0) != char
-    and not escaper.is_escape_start(escaper.close.bytes + bytes_of(char))
-}
-
-spec fn Rows.stops_any_field(self, char: Char) -> Bool {
-  stops_field(@escaper, char) and @needs_quotes.has(char)
 }
