@@ -1,5 +1,7 @@
 // The set of characters that a table escapes, and the search for the next one in a text.
 
+part rules/char_set
+
 // The characters from `first` to `last`, including both.
 pub data CharRange { first: Char, last: Char }
 
@@ -74,28 +76,4 @@ pub fn char_at(text: Str, at: Size) -> Char? {
 
   var rest = text[at..]
   rest.next_char()
-}
-
-// The claims above are in terms of these definitions.
-
-// The character whose bytes begin at `at`, if one does.
-pub spec fn char_in(bytes: [u8], at: Int) -> Char? {
-  claim if result is some(char) {
-    0 <= at < bytes.size
-      and utf8_whole(bytes, at)
-      and Int(char) == utf8_point(bytes, at)
-      and char.utf8_size() == utf8_width(bytes[at])
-  }
-
-  claim (result is not none) == (0 <= at < bytes.size and utf8_whole(bytes, at))
-
-  if 0 <= at < bytes.size and utf8_whole(bytes, at) {
-    Char.of(u32(utf8_point(bytes, at)))
-  } else {
-    none
-  }
-}
-
-pub spec fn CharSet.is_at(self, bytes: [u8], at: Int) -> Bool {
-  char_in(bytes, at) is some(char) and @has(char)
 }

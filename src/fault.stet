@@ -1,5 +1,7 @@
 // What a decoder reports about malformed input.
 
+part rules/fault
+
 import ./refusal { char_name }
 
 // The first fault in the input. `at` counts bytes from the start of the whole input.
@@ -51,20 +53,4 @@ pub fn pass_opening(input: Str, at: Size, opening: Str) -> Size fails Fault {
 
 pub fn expect_end(input: Str, at: Size) fails Fault {
   if at < input.size { fail Fault { at, reason: :trailing_text } }
-}
-
-// The claims above are in terms of these definitions.
-
-// The fault is at the first character that differs from `opening`.
-pub spec fn is_wrong_opening(input: [u8], start: Int, opening: [u8], fault: Fault) -> Bool {
-  fault.reason == :not_opened
-    and follows(input, start, fault.at, opening)
-    and every end in fault.at + 1..=input.size { not follows(input, start, end, opening) }
-}
-
-// The input from `start` to `end` is how `expected` begins, and ends with a whole character.
-pub spec fn follows(input: [u8], start: Int, end: Int, expected: [u8]) -> Bool {
-  0 <= start <= end <= min(input.size, start + expected.size)
-    and input.is_boundary(end)
-    and every at in start..end { input[at] == expected[at - start] }
 }

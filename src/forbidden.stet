@@ -1,5 +1,7 @@
 // What a table says that its format can't carry, and what a checked encoding reports about it.
 
+part rules/forbidden
+
 import ./char_set { CharRange, CharSet, char_at, is_in_ranges }
 import ./refusal { Refusal, char_name }
 import ./rules/tables { is_flaw_of_ranges }
@@ -52,10 +54,4 @@ pub fn Forbidden.first_in(self, text: Str) -> Unencodable? {
   if @texts.any(whole => whole == text) { return Unencodable { at: 0, reason: :forbidden_text } }
   at = @chars.find_or_end(text, 0)
   Unencodable { at, reason: :forbidden_char(try char_at(text, at)) }
-}
-
-// The claims above are in terms of this definition.
-
-pub spec fn Forbidden.is_from(self, texts: [Text], ranges: [CharRange]) -> Bool {
-  @texts == texts and every char: Char { @chars.has(char) == is_in_ranges(char, ranges) }
 }

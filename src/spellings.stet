@@ -1,5 +1,7 @@
 // Reads a table's spellings back to the characters that they stand for.
 
+part rules/spellings, proofs/spellings
+
 import ./refusal { Refusal }
 import ./rules/tables { is_flaw_of_spellings }
 
@@ -103,25 +105,4 @@ pub fn Spellings.any_begins_with(self, start: [u8]) -> Bool {
   claim result == any bytes: List<u8> { @meaning(bytes) is not none and bytes.starts_with(start) }
 
   @meanings.any((spelling, _) => spelling.starts_with(start))
-}
-
-// The character that some bytes spell, if they're exactly a spelling.
-pub spec fn Spellings.meaning(self, bytes: [u8]) -> Char? {
-  claim if result is not none { bytes.size > 0 and is_utf8(bytes) }
-
-  @meanings.get(bytes)
-}
-
-spec fn has_shorter(spelling: [u8], meanings: Map<List<u8>, Char>) -> Bool {
-  opaque
-
-  any size in 0..spelling.size { meanings.has(spelling[..size]) }
-}
-
-proof fn only_match(spellings: Spellings, input: [u8], at: Int, end: Int) {
-  require 0 <= at <= end <= input.size, spellings.meaning(input[at..end]) is not none
-
-  claim every other in at..=input.size {
-    if spellings.meaning(input[at..other]) is not none { other == end }
-  }
 }
