@@ -6,12 +6,17 @@ pub proof fn parts_appear(input: [u8], first: [u8], second: [u8], at: Int) {
   claim appears_at(input, first, at) and appears_at(input, second, at + first.size)
 }
 
-// From `at` on, the input is just what `other` is from `at + shift` on.
-pub spec fn is_moved(input: [u8], other: [u8], at: Int, shift: Int) -> Bool {
+// All of the input from `at` on is in `other` too, at `at + shift`. More may follow it there.
+pub spec fn is_copied(input: [u8], other: [u8], at: Int, shift: Int) -> Bool {
   0 <= at <= input.size <= 1 << 48
-    and 0 <= at + shift <= other.size <= 1 << 48
-    and other.size == input.size + shift
+    and 0 <= at + shift
+    and input.size + shift <= other.size <= 1 << 48
     and every index in at..input.size { input[index] == other[index + shift] }
+}
+
+// The same, and nothing follows it.
+pub spec fn is_moved(input: [u8], other: [u8], at: Int, shift: Int) -> Bool {
+  is_copied(input, other, at, shift) and other.size == input.size + shift
 }
 
 pub proof fn part_moves(input: [u8], other: [u8], at: Int, shift: Int, part: [u8]) {

@@ -68,7 +68,7 @@ proof fn spelling_agrees_with_number(
   claim escaper.numeric is some(form) and form.spells(input, at, end, char)
 
   if escaper.numeric is some(form) {
-    spelled_in_place(form, input, input.bytes[at..end], at, char)
+    numbers_move(form, input.bytes[at..end], input, 0, at, end - at, char)
   }
 }
 

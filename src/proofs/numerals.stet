@@ -63,7 +63,7 @@ pub proof fn number_moves(
   end: Int,
   number: Int,
 ) {
-  require is_moved(input, other, at, shift), numerals.spells(input, at, end, number)
+  require is_copied(input, other, at, shift), numerals.spells(input, at, end, number)
 
   claim at < end <= input.size and numerals.spells(other, at + shift, end + shift, number)
 }

@@ -86,55 +86,6 @@ proof fn only_char(bytes: [u8]) {
 }
 
 // What's around a character's numbers doesn't change them.
-pub proof fn spelled_in_place(numeric: Numeric, input: [u8], part: [u8], at: Int, char: Char) {
-  require appears_at(input, part, at),
-    input.size <= 1 << 48,
-    numeric.spells(part, 0, part.size, char)
-
-  claim numeric.spells(input, at, at + part.size, char)
-
-  point = Int(char)
-  if numeric.unit == :utf16 and point >= 0x1_0000 {
-    prove every next: Size {
-      if numeric.numerals.spells(part, 0, next, high_of(point))
-          and numeric.numerals.spells(part, next, part.size, low_of(point)) {
-        numeric.numerals.spells(input, at, at + next, high_of(point))
-          and numeric.numerals.spells(input, at + next, at + part.size, low_of(point))
-      }
-    }
-  } else if numeric.unit == :utf8 and point >= 0x80 {
-    bytes_in_place(numeric, input, part, at, 0, bytes_of(char))
-  }
-}
-
-proof fn bytes_in_place(
-  numeric: Numeric,
-  input: [u8],
-  part: [u8],
-  at: Int,
-  start: Int,
-  bytes: [u8],
-) {
-  require appears_at(input, part, at),
-    input.size <= 1 << 48,
-    numeric.spells_bytes(part, start, part.size, bytes)
-  decreases bytes.size
-
-  claim numeric.spells_bytes(input, at + start, at + part.size, bytes)
-
-  if bytes.size == 0 { return }
-
-  prove every next: Size {
-    if numeric.numerals.spells(part, start, next, bytes[0])
-        and numeric.spells_bytes(part, next, part.size, bytes[1..]) {
-      numeric.numerals.spells(input, at + start, at + next, bytes[0])
-        and numeric.spells_bytes(input, at + next, at + part.size, bytes[1..])
-    }
-  } by {
-    bytes_in_place(numeric, input, part, at, next, bytes[1..])
-  }
-}
-
 pub proof fn numbers_move(
   numeric: Numeric,
   input: [u8],
@@ -144,7 +95,7 @@ pub proof fn numbers_move(
   end: Int,
   char: Char,
 ) {
-  require is_moved(input, other, at, shift), numeric.spells(input, at, end, char)
+  require is_copied(input, other, at, shift), numeric.spells(input, at, end, char)
 
   claim numeric.spells(other, at + shift, end + shift, char)
 
@@ -175,7 +126,7 @@ proof fn bytes_move(
   end: Int,
   bytes: [u8],
 ) {
-  require is_moved(input, other, at, shift), numeric.spells_bytes(input, at, end, bytes)
+  require is_copied(input, other, at, shift), numeric.spells_bytes(input, at, end, bytes)
   decreases bytes.size
 
   claim numeric.spells_bytes(other, at + shift, end + shift, bytes)
