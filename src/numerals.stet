@@ -2,7 +2,7 @@
 
 part rules/numerals, proofs/numerals
 
-import ./proofs/bytes { is_copied, parts_appear }
+import ./proofs/bytes { is_copied, max_size, parts_appear }
 import ./refusal { Refusal }
 
 // How digits are written. Hexadecimal is read in either case.

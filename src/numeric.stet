@@ -5,7 +5,7 @@ part rules/numeric, proofs/numeric
 import ./char_set { CharRange, char_at, char_in, is_in_ranges }
 import ./fault { Fault }
 import ./numerals { Digits, Numerals, digits_needed, number_moves, spelling_begins }
-import ./proofs/bytes { is_copied, parts_appear }
+import ./proofs/bytes { is_copied, max_size, parts_appear }
 import ./refusal { Refusal }
 import ./rules/tables { is_flaw_of_number }
 

@@ -14,7 +14,7 @@ import ./escaper {
 }
 import ./fault { Fault }
 import ./numeric { bytes_of }
-import ./proofs/bytes { is_moved, parts_appear }
+import ./proofs/bytes { is_moved, max_size, parts_appear }
 import ./refusal { Refusal }
 import ./row_failures { Obstacle, RowFault, Unwritable }
 import ./rules/restrictions { is_first_obstacle, is_writable }

@@ -4,7 +4,7 @@ part of escaper
 
 // Valid text has a whole character at each boundary but the last, and it ends at the next one.
 proof fn char_is_whole(text: Str, at: Int) {
-  require 0 <= at < text.size <= 1 << 48, text.is_boundary(at)
+  require 0 <= at < text.size <= max_size, text.is_boundary(at)
 
   claim char_in(text, at) is some(char)
     and at + char.utf8_size() <= text.size
@@ -16,7 +16,7 @@ proof fn char_is_whole(text: Str, at: Int) {
 }
 
 proof fn plain_run_is_copied(escaper: Escaper, text: Str, at: Int, stop: Int) {
-  require 0 <= at <= stop <= text.size <= 1 << 48, text.is_boundary(at), text.is_boundary(stop)
+  require 0 <= at <= stop <= text.size <= max_size, text.is_boundary(at), text.is_boundary(stop)
   require every index in at..stop { not escaper.escaped.is_at(text, index) }
   decreases stop - at
 
@@ -104,7 +104,7 @@ proof fn plain_run_is_read(
   done: [u8],
 ) {
   require escaper.remains(input, at, end, original, done)
-  require at <= stop <= input.size <= 1 << 48, original.size <= 1 << 48, input.is_boundary(stop)
+  require at <= stop <= input.size <= max_size, original.size <= max_size, input.is_boundary(stop)
   require stop == input.size or escaper.escaped.is_at(input, stop)
   require every index in at..stop { not escaper.escaped.is_at(input, index) }
   decreases stop - at
@@ -129,7 +129,7 @@ proof fn plain_run_is_read(
 
 // What the encoder writes between the delimiters is content, as src/rules/ defines that.
 pub proof fn body_is_content(escaper: Escaper, input: Str, start: Size, text: Str) {
-  require input.size <= 1 << 48, text.size <= 1 << 48
+  require input.size <= max_size, text.size <= max_size
   require escaper.is_body_at(input, start, text)
 
   claim escaper.is_content(input, start, start + escaper.body_from(text, 0).size, text)
@@ -138,7 +138,7 @@ pub proof fn body_is_content(escaper: Escaper, input: Str, start: Size, text: St
 }
 
 proof fn body_stands_for_text(escaper: Escaper, input: Str, at: Size, text: Str, index: Size) {
-  require input.size <= 1 << 48, text.size <= 1 << 48, text.is_boundary(index)
+  require input.size <= max_size, text.size <= max_size, text.is_boundary(index)
   require appears_at(input, escaper.body_from(text, index), at)
   decreases text.size - index
 
@@ -167,7 +167,7 @@ pub proof fn encoding_is_quotation(
   text: Str,
   next: Char,
 ) {
-  require input.size <= 1 << 48, text.size <= 1 << 48
+  require input.size <= max_size, text.size <= max_size
   require input.is_boundary(start), appears_at(input, escaper.encoding(text), start)
   require char_in(input, start + escaper.encoding(text).size) == next
   require escaper.close.size > 0, not escaper.is_escape_start(escaper.close.bytes + bytes_of(next))
@@ -180,7 +180,7 @@ pub proof fn encoding_is_quotation(
 }
 
 proof fn closing_halts(escaper: Escaper, input: Str, at: Size, next: Char) {
-  require input.size <= 1 << 48
+  require input.size <= max_size
   require appears_at(input, escaper.close, at), char_in(input, at + escaper.close.size) == next
   require escaper.close.size > 0, not escaper.is_escape_start(escaper.close.bytes + bytes_of(next))
 
@@ -221,7 +221,7 @@ proof fn byte_stays_out_of_body(escaper: Escaper, text: [u8], at: Int, byte: u8)
 // Without delimiters, an output that holds no escaped character is the text itself.
 pub proof fn plain_output_is_the_text(escaper: Escaper, table: EscapeTable, text: Str, plain: Str) {
   require escaper.is_from(table), table.open == "", table.close == ""
-  require text.size <= 1 << 48, plain.size <= 1 << 48
+  require text.size <= max_size, plain.size <= max_size
   require every at in 0..plain.size {
     not (char_in(plain, at) is some(char) and is_escaped(table, char))
   }

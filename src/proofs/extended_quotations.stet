@@ -19,7 +19,7 @@ pub proof fn content_stays(
   stop: Int,
   text: [u8],
 ) {
-  require escaper.never_ends_line(), longer.starts_with(input), longer.size <= 1 << 48
+  require escaper.never_ends_line(), longer.starts_with(input), longer.size <= max_size
   require 0 <= at <= input.size, escaper.stands_for(input, at, stop, text)
   decreases text.size
 
@@ -40,7 +40,7 @@ pub proof fn content_stays(
 }
 
 pub proof fn quotation_ends_no_line(escaper: Escaper, input: [u8], at: Int, end: Int, text: [u8]) {
-  require escaper.never_ends_line(), escaper.close.size > 0, input.size <= 1 << 48
+  require escaper.never_ends_line(), escaper.close.size > 0, input.size <= max_size
   require escaper.is_quotation(input, at, end, text)
 
   claim at < end <= input.size and input[end - 1] != '\n'
@@ -57,7 +57,7 @@ pub proof fn quotation_stays(
   text: [u8],
   next: Char,
 ) {
-  require escaper.never_ends_line(), longer.bytes.starts_with(input), longer.size <= 1 << 48
+  require escaper.never_ends_line(), longer.bytes.starts_with(input), longer.size <= max_size
   require escaper.is_quotation(input, at, end, text), char_in(longer, end) == next
   require escaper.close.size > 0, not escaper.is_escape_start(escaper.close.bytes + bytes_of(next))
 

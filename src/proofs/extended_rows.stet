@@ -15,7 +15,7 @@ pub spec fn Rows.only_endings_end_lines(self) -> Bool {
 spec fn Rows.is_extended(self, input: [u8], longer: [u8]) -> Bool {
   @only_endings_end_lines()
     and @row_start(input, 0) < input.size
-    and longer.size <= 1 << 48
+    and longer.size <= max_size
     and longer.starts_with(input)
     and longer.starts_with(@with_last_ending(input))
 }
@@ -28,7 +28,7 @@ proof fn ending_is_added(format: Rows, input: [u8], longer: [u8]) {
 }
 
 proof fn field_ends_no_line(format: Rows, input: [u8], at: Int, stop: Int, text: [u8]) {
-  require format.only_endings_end_lines(), 0 <= at <= input.size <= 1 << 48
+  require format.only_endings_end_lines(), 0 <= at <= input.size <= max_size
   require format.is_field(input, at, stop, text)
 
   claim at <= stop <= input.size
@@ -132,7 +132,7 @@ pub proof fn appended_row_follows(
   rows: [List<Text>],
   row: List<Text>,
 ) {
-  require format.only_endings_end_lines(), text.size <= 1 << 48, 0 < row.size <= 1 << 48
+  require format.only_endings_end_lines(), text.size <= max_size, 0 < row.size <= max_size
   require format.are_rows(before, format.row_start(before, 0), before.size, rows)
   require text == format.appended(before, row)
 

@@ -97,7 +97,7 @@ proof fn plain_text_is_read(
   done: [u8],
 ) {
   require escaper.has_read(input, start, at, done)
-  require at <= stop <= input.size <= 1 << 48, input.is_boundary(at), input.is_boundary(stop)
+  require at <= stop <= input.size <= max_size, input.is_boundary(at), input.is_boundary(stop)
   require every index in at..stop { not escaper.escaped.is_at(input, index) }
   decreases stop - at
 

@@ -47,7 +47,7 @@ proof fn spelling_is_laid_out(numerals: Numerals, input: [u8], at: Int, number: 
 }
 
 pub proof fn spelling_begins(numerals: Numerals, input: [u8], at: Size, number: Int) {
-  require numerals.is_written_at(input, at, number), input.size <= 1 << 48
+  require numerals.is_written_at(input, at, number), input.size <= max_size
 
   claim at < input.size and numerals.begins_at(input, at)
 

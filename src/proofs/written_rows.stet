@@ -11,7 +11,7 @@ proof fn field_is_written(
   is_first: Bool,
   stop: Size,
 ) {
-  require input.size <= 1 << 48, field.size <= 1 << 48, input.is_boundary(start)
+  require input.size <= max_size, field.size <= max_size, input.is_boundary(start)
   require appears_at(input, format.field_text(field, count, is_first), start)
   require stop == start + format.field_text(field, count, is_first).size
   require stop < input.size, format.is_field_end(input, stop)
@@ -37,7 +37,7 @@ pub proof fn line_is_row(
   index: Size,
   is_first: Bool,
 ) {
-  require input.size <= 1 << 48, input.is_boundary(start), index < row.size <= 1 << 48
+  require input.size <= max_size, input.is_boundary(start), index < row.size <= max_size
   require appears_at(input, format.line_from(row, index, is_first), start)
   decreases row.size - index
 
@@ -67,7 +67,7 @@ pub proof fn lines_are_rows(
   rows: [List<Text>],
   index: Size,
 ) {
-  require input.size <= 1 << 48, input.is_boundary(start), index <= rows.size <= 1 << 48
+  require input.size <= max_size, input.is_boundary(start), index <= rows.size <= max_size
   require every row in rows { row.size > 0 }
   require appears_at(input, format.lines_from(rows, index), start)
   decreases rows.size - index
