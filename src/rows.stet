@@ -9,8 +9,8 @@ part proofs/extended_rows
 
 import ./char_set { CharSet, char_at, char_in }
 import ./escaper {
-  EscapeTable, Escaper, body_is_content, content_moves, content_stays, encoding_is_quotation,
-  quotation_ends_no_line, quotation_moves, quotation_stays,
+  EscapeTable, Escaper, body_is_content, content_ends_no_line, content_moves, content_stays,
+  encoding_is_quotation, quotation_ends_no_line, quotation_moves, quotation_stays,
 }
 import ./fault { Fault }
 import ./numeric { bytes_of }

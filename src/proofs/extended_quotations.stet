@@ -2,7 +2,8 @@
 
 part of escaper
 
-// The table has no numbers, and nothing that it reads ends with LF.
+// No quotation ends with LF. A table with a numeric escape is left out, since a number's suffix
+// could end with one, and no preset for rows has numbers that would call for the longer proof.
 internal spec fn Escaper.never_ends_line(self) -> Bool {
   if @numeric is not none { return false }
   if @close.size > 0 { return @close.bytes.last() != '\n' }
@@ -11,31 +12,23 @@ internal spec fn Escaper.never_ends_line(self) -> Bool {
   }
 }
 
-pub proof fn content_stays(
-  escaper: Escaper,
-  input: [u8],
-  longer: [u8],
-  at: Int,
-  stop: Int,
-  text: [u8],
-) {
-  require escaper.never_ends_line(), longer.starts_with(input), longer.size <= max_size
-  require 0 <= at <= input.size, escaper.stands_for(input, at, stop, text)
+// Content lies inside the input. Where no closing delimiter comes after it, it doesn't end with LF.
+pub proof fn content_ends_no_line(escaper: Escaper, input: [u8], at: Int, stop: Int, text: [u8]) {
+  require escaper.never_ends_line(), 0 <= at <= input.size <= max_size
+  require escaper.stands_for(input, at, stop, text)
   decreases text.size
 
-  claim at <= stop <= input.size and escaper.stands_for(longer, at, stop, text)
+  claim at <= stop <= input.size
   claim if escaper.close.size == 0 and at < stop { input[stop - 1] != '\n' }
 
   first = char_in(text, 0) else return
   rest = text[first.utf8_size()..]
   prove every next: Size {
     if escaper.is_piece(input, at, next, first) and escaper.stands_for(input, next, stop, rest) {
-      at < stop <= input.size
-        and escaper.stands_for(longer, at, stop, text)
-        and (escaper.close.size > 0 or input[stop - 1] != '\n')
+      at < stop <= input.size and (escaper.close.size > 0 or input[stop - 1] != '\n')
     }
   } by {
-    content_stays(escaper, input, longer, next, stop, rest)
+    content_ends_no_line(escaper, input, next, stop, rest)
   }
 }
 
@@ -45,9 +38,41 @@ pub proof fn quotation_ends_no_line(escaper: Escaper, input: [u8], at: Int, end:
 
   claim at < end <= input.size and input[end - 1] != '\n'
 
-  content_stays(escaper, input, input, at + escaper.open.size, end - escaper.close.size, text)
+  content_ends_no_line(escaper, input, at + escaper.open.size, end - escaper.close.size, text)
 }
 
+// Content stands for the same text in a longer input.
+pub proof fn content_stays(
+  escaper: Escaper,
+  input: [u8],
+  longer: [u8],
+  at: Int,
+  stop: Int,
+  text: [u8],
+) {
+  require longer.starts_with(input), longer.size <= max_size
+  require 0 <= at <= input.size, escaper.stands_for(input, at, stop, text)
+  decreases text.size
+
+  claim at <= stop <= input.size and escaper.stands_for(longer, at, stop, text)
+
+  first = char_in(text, 0) else return
+  rest = text[first.utf8_size()..]
+  prove every next: Size {
+    if escaper.is_piece(input, at, next, first) and escaper.stands_for(input, next, stop, rest) {
+      at < stop <= input.size and escaper.stands_for(longer, at, stop, text)
+    }
+  } by {
+    if escaper.numeric is some(form) and form.spells(input, at, next, first) {
+      numbers_move(form, input, longer, at, 0, next, first)
+    }
+
+    content_stays(escaper, input, longer, next, stop, rest)
+  }
+}
+
+// A quotation ends in the same place in a longer input, unless `next` makes its closing delimiter
+// the start of an escape.
 pub proof fn quotation_stays(
   escaper: Escaper,
   input: [u8],
@@ -57,7 +82,7 @@ pub proof fn quotation_stays(
   text: [u8],
   next: Char,
 ) {
-  require escaper.never_ends_line(), longer.bytes.starts_with(input), longer.size <= max_size
+  require longer.bytes.starts_with(input), longer.size <= max_size
   require escaper.is_quotation(input, at, end, text), char_in(longer, end) == next
   require escaper.close.size > 0, not escaper.is_escape_start(escaper.close.bytes + bytes_of(next))
 

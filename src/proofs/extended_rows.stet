@@ -35,7 +35,7 @@ proof fn field_ends_no_line(format: Rows, input: [u8], at: Int, stop: Int, text:
   claim if at < stop { input[stop - 1] != '\n' }
 
   if format.opener is none {
-    content_stays(format.escaper, input, input, at, stop, text)
+    content_ends_no_line(format.escaper, input, at, stop, text)
   } else if char_in(input, at) == format.opener {
     quotation_ends_no_line(format.escaper, input, at, stop, text)
   } else if at < stop {
