@@ -4,8 +4,8 @@ part escaper/checking, escaper/encoding, escaper/decoding
 part rules/escaper
 part proofs/escaper
 part proofs/faults
-part proofs/moved_quotations
-part proofs/extended_quotations
+part proofs/byte_order_mark/quotations
+part proofs/appending/quotations
 
 import ./char_set { CharRange, CharSet, char_at, char_in }
 import ./fault { Fault, Reason, expect_end, is_wrong_opening, pass_opening }

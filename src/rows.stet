@@ -4,8 +4,8 @@ part rows/checking, rows/writing, rows/reading
 part rules/rows
 part proofs/rows
 part proofs/written_rows
-part proofs/moved_rows
-part proofs/extended_rows
+part proofs/byte_order_mark/rows
+part proofs/appending/rows
 
 import ./char_set { CharSet, char_at, char_in }
 import ./escaper {

@@ -1,4 +1,6 @@
-// Why rows mean the same, whatever comes before them.
+// Why a file has the same rows with a byte order mark as without, as proved.stet promises in
+// `byte_order_mark_changes_no_rows`. It only moves the rows by three bytes, and rows mean the same
+// whatever comes before them.
 
 part of rows
 

@@ -1,4 +1,5 @@
-// Why a quotation means the same, whatever comes before it.
+// Why a quotation means the same, whatever comes before it. The promise
+// `byte_order_mark_changes_no_rows` in proved.stet needs this of each field.
 
 part of escaper
 

@@ -1,4 +1,6 @@
-// Why a text has the same rows after it's given its last ending, whatever then follows.
+// Why an appended row follows those that were there, as proved.stet promises in
+// `row_presets_keep_rows_apart`. A text has the same rows after it's given its last ending,
+// whatever then follows.
 
 part of rows
 

@@ -1,4 +1,5 @@
-// Why a quotation means the same when the input goes on, and which byte it can't end with.
+// Why a quotation doesn't end with LF, and means the same when the input goes on. The promise
+// `row_presets_keep_rows_apart` in proved.stet needs both of each field.
 
 part of escaper
 
