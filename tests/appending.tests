@@ -1,8 +1,14 @@
 // A row that's appended is a row of its own, even if the text's last ending was missing.
 
-import quoting { Escape, EscapeTable, RowFault, RowTable, Rows, Unwritable }
+import quoting { Escape, EscapeTable, RowFault, RowTable, Rows, Unencodable, Unwritable }
 import quoting/presets { csv_rows, spreadsheet_tsv_rows, tsv_rows }
-import ./helpers { bom, joinings }
+import ./helpers { bom, joinings, shell_rows }
+
+test "a row is appended to whatever is there" {
+  var out = "keep"
+  Rows(csv_rows).append(edit out, ["a", ","])
+  expect out == "keep\r\na,\",\"\r\n"
+}
 
 test "a row begins after the ending that the text lacked" {
   csv = Rows(csv_rows)
@@ -32,6 +38,14 @@ test "no ending is added to a text that has one, or has no rows" {
   expect out == "{before}b\r\n"
 }
 
+test "a row may be appended to a byte order mark of the caller's own" {
+  rows = Rows(each(csv_rows, tsv_rows))
+  row: List<Text> = [each("a", "{bom}a"), "b"]
+  var out: Text = bom
+  rows.append(edit out, row)
+  expect rows.read(out) == [row]
+}
+
 test "a byte order mark that isn't skipped is a row, and gets its ending" {
   (table, before) = each(
     (RowTable { ..csv_rows, skips_byte_order_mark: false }, bom.repeat(1)),
@@ -42,10 +56,29 @@ test "a byte order mark that isn't skipped is a row, and gets its ending" {
   expect out == "{before}\r\nb\r\n"
 }
 
+test "a failed append leaves the text as it was" {
+  rows = Rows(shell_rows)
+  var out = "keep"
+  expect rows.append(edit out, ["x", "a\u{0}"]) fails Unwritable {
+    row: 0,
+    reason: :ruled_out(1, Unencodable { at: 1, reason: :forbidden_char('\u{0}') }),
+  }
+
+  expect rows.append(edit out, []) fails Unwritable { row: 0, reason: :no_fields }
+  expect out == "keep"
+}
+
 test "a failed append adds no ending" {
   var out = "a"
   expect Rows(csv_rows).append(edit out, []) fails Unwritable { row: 0, reason: :no_fields }
   expect out == "a"
+}
+
+test "a failed append writes no byte order mark" {
+  var out = ""
+  fields = EscapeTable { ..tsv_rows.fields, forbidden_texts: ["b"] }
+  expect Rows(RowTable { ..tsv_rows, fields }).append(edit out, [bom, "b"]) fails _
+  expect out == ""
 }
 
 test "appending doesn't mend a malformed text" {

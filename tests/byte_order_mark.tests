@@ -112,14 +112,6 @@ test "so it is where the table's own U+FEFF would come first" {
   expect_written(RowTable { ..csv_rows, fields }, [[","]], "{bom}{bom},\"\r\n")
 }
 
-test "a row may be appended to a byte order mark of the caller's own" {
-  rows = Rows(each(csv_rows, tsv_rows))
-  row: List<Text> = [each("a", "{bom}a"), "b"]
-  var out: Text = bom
-  rows.append(edit out, row)
-  expect rows.read(out) == [row]
-}
-
 test "pieces of CSV that were written apart can be joined" {
   csv = Rows(csv_rows)
   expect csv.read(csv.write([["a"]]) + csv.write([["{bom}b"]])) == [["a"], ["{bom}b"]]
@@ -131,13 +123,6 @@ test "a later piece of TSV gains a U+FEFF, unless its table doesn't skip the byt
   first = tsv.write([["a"]])
   expect tsv.read(first + tsv.write([["{bom}b"]])) == [["a"], ["{bom}{bom}b"]]
   expect tsv.read(first + later.write([["{bom}b"]])) == [["a"], ["{bom}b"]]
-}
-
-test "a failed append writes no byte order mark" {
-  var out = ""
-  fields = EscapeTable { ..tsv_rows.fields, forbidden_texts: ["b"] }
-  expect Rows(RowTable { ..tsv_rows, fields }).append(edit out, [bom, "b"]) fails _
-  expect out == ""
 }
 
 test "by default, a first field that begins with U+FEFF is written like any other" {

@@ -41,12 +41,6 @@ test "with no delimiters, fields are escaped, whichever the quoting" {
   expect Rows(piped_rows).write([["a|b", `c\`, "d"]]) == `a\|b|c\\|d` + "\n"
 }
 
-test "a row is appended to whatever is there" {
-  var out = "keep"
-  Rows(csv_rows).append(edit out, ["a", ","])
-  expect out == "keep\r\na,\",\"\r\n"
-}
-
 const nul_at_1 = Unencodable { at: 1, reason: :forbidden_char('\u{0}') }
 
 test "writing fails at a field that's ruled out, bare or not" {
@@ -82,16 +76,4 @@ test "a field can be ruled out as a whole" {
 test "what's forbidden in a field may still be structural" {
   fields = EscapeTable { ..csv, forbidden_chars: [CharRange { first: '\n', last: ',' }] }
   expect Rows(RowTable { ..csv_rows, fields }).write([["a", "b"]]) == "a,b\r\n"
-}
-
-test "a failed append leaves the text as it was" {
-  rows = Rows(shell_rows)
-  var out = "keep"
-  expect rows.append(edit out, ["x", "a\u{0}"]) fails Unwritable {
-    row: 0,
-    reason: :ruled_out(1, why),
-  } and why == nul_at_1
-
-  expect rows.append(edit out, []) fails Unwritable { row: 0, reason: :no_fields }
-  expect out == "keep"
 }
