@@ -1,5 +1,5 @@
 import quoting { Escape, EscapeTable, RowFault, RowTable, Rows }
-import quoting/presets { csv, csv_rows, tsv_rows }
+import quoting/presets { csv, csv_rows, spreadsheet_tsv_rows, tsv_rows }
 import ./helpers { bom, piped_rows, shell_rows }
 
 test "CSV reads back as it was written" {
@@ -88,6 +88,17 @@ test "TSV is decoded up to a tab or an ending" {
   expect tsv.read("a\tb\\q") fails RowFault { at: 3, reason: :bad_escape, row: 0, field: 1 }
   expect tsv.read("a\\\tb") fails RowFault { at: 1, reason: :bad_escape, row: 0, field: 0 }
   expect tsv.read("\na\rb") fails RowFault { at: 2, reason: :unescaped('\r'), row: 1, field: 0 }
+}
+
+test "a spreadsheet's backslashes and quoted lines come back whole" {
+  sheet = Rows(spreadsheet_tsv_rows)
+  file = `C:\temp\new` + "\t\"a\nb\"\t1,5\r\n"
+  expect sheet.read(bom + file) == [[`C:\temp\new`, "a\nb", "1,5"]]
+  expect sheet.write([[`C:\temp\new`, "a\nb", "1,5"]]) == file
+}
+
+test "the TSV preset doesn't guess that a file is a spreadsheet's" {
+  expect Rows(tsv_rows).read(`C:\temp\new`) == [["C:\temp\new"]]
 }
 
 test "a separator inside an escape doesn't end the field" {

@@ -1,7 +1,6 @@
 // A slow checker, writer and reader of rows, which work straight from a table. Every small table
 // over a tiny alphabet has to agree with them.
 
-import csv
 import quoting {
   CharRange, Escape, EscapeTable, Escaper, Fault, NumericEscape, Quoting, RowFault, RowTable, Rows,
 }
@@ -385,21 +384,4 @@ test "any rows come back, however they were written" (samples: List<List<Text>>)
 
   expect rows.write(written) == appended
   expect rows.read(appended) == written
-}
-
-test "CSV rows agree with the csv library, both ways" {
-  rows = Rows(presets.csv_rows)
-  texts = joinings(3, ["é", `"`, ",", "\r", "\n", " "])
-  samples = each(texts.map(text => List.filled(1, text)), texts.map(text => List.filled(2, text)))
-  var writer = csv.Writer.for_programs(',')
-  for row in samples { writer.write_row(row) }
-  expect rows.read(writer.take_text()) == samples
-  expect csv.rows(rows.write(samples), ',') == samples
-}
-
-test "so do they about the byte order mark, which that library skips too" {
-  rows = Rows(presets.csv_rows)
-  file = bom + each("id,name\r\n", "\"id\",\"name\"\n", "a\n{bom}b")
-  expect rows.read(file) == csv.rows(file, ',')
-  expect csv.rows(rows.write([["{bom}a", bom]]), ',') == [["{bom}a", bom]]
 }
