@@ -1,8 +1,8 @@
 // A table for rows may skip the U+FEFF that a spreadsheet puts first.
 
 import quoting { EscapeTable, Escaper, Fault, Fence, RowFault, RowTable, Rows }
-import quoting/presets { csv_rows, tsv_rows }
-import ./helpers { bom }
+import quoting/presets { csv_rows, spreadsheet_tsv_rows, tsv_rows }
+import ./helpers { Reading, bom, joinings, real_read }
 
 // Like the CSV preset, but with the default for the byte order mark.
 const plain_rows = RowTable {
@@ -46,6 +46,21 @@ test "a fault's position counts the byte order mark" {
   )
   expect csv.read(input) fails RowFault(fault) and fault == expected
   expect csv.read_at(input, 0) fails RowFault(fault) and fault == expected
+}
+
+test "a file reads the same with the byte order mark, except that its fault is three bytes later" {
+  (table, parts) = each(
+    (csv_rows, [bom, "é", `"`, ",", "\r", "\n"]),
+    (tsv_rows, [bom, "t", `\`, "\t", "\r", "\n"]),
+    (spreadsheet_tsv_rows, [bom, ",", `"`, "\t", "\r", "\n"]),
+  )
+  rows = Rows(table)
+  for file in joinings(5, parts).filter(file => not file.starts_with(bom)) {
+    expect real_read(rows, bom + file) == match real_read(rows, file) {
+      :rows(found) => Reading.rows(found)
+      :fault(fault) => Reading.fault(RowFault { ..fault, at: fault.at + 3 })
+    }
+  }
 }
 
 test "after byte 0, U+FEFF is an ordinary character" {

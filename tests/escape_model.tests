@@ -1,11 +1,7 @@
 // A slow decoder that works straight from a table, and shares no code with the package.
 
-import quoting { Escape, EscapeTable, Escaper, Fault, NumericEscape, Reason, Unit }
+import quoting { Escape, EscapeTable, Fault, NumericEscape, Reason, Unit }
 import ./helpers { Decoded }
-
-pub fn real_decode(escaper: Escaper, input: Str) -> Decoded {
-  Decoded.text(escaper.decode(input)) catch fault { Decoded.fault(fault) }
-}
 
 // Takes pieces while it can, and then what's left has to be the closing delimiter.
 pub fn model_decode(table: EscapeTable, input: Str) -> Decoded {

@@ -1,7 +1,17 @@
-import quoting { Escape, EscapeTable, Fault, RowTable }
+import quoting { Escape, EscapeTable, Escaper, Fault, RowFault, RowTable, Rows }
 import quoting/presets
 
 pub type Decoded = text(Text) | fault(Fault)
+
+pub fn real_decode(escaper: Escaper, input: Str) -> Decoded {
+  Decoded.text(escaper.decode(input)) catch fault { Decoded.fault(fault) }
+}
+
+pub type Reading = rows(List<List<Text>>) | fault(RowFault)
+
+pub fn real_read(rows: Rows, input: Str) -> Reading {
+  Reading.rows(rows.read(input)) catch fault { Reading.fault(fault) }
+}
 
 // The byte order mark.
 pub const bom = "\u{feff}"

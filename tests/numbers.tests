@@ -1,8 +1,8 @@
 // Tries every form of numeric escape against the model, with numbers at the edges of each unit.
 
 import quoting { CharRange, Digits, Escape, EscapeTable, Escaper, NumericEscape, Unit }
-import ./escape_model { model_decode, real_decode }
-import ./helpers { joinings }
+import ./escape_model { model_decode }
+import ./helpers { joinings, real_decode }
 
 const percent = NumericEscape {
   ranges: [CharRange { first: '%', last: '%' }],

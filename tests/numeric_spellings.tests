@@ -2,8 +2,8 @@
 
 import quoting { CharRange, Escape, EscapeTable, Escaper, NumericEscape, Unit }
 import quoting/presets
-import ./escape_model { clashes_with_number, model_decode, real_decode }
-import ./helpers { joinings }
+import ./escape_model { clashes_with_number, model_decode }
+import ./helpers { joinings, real_decode }
 
 fn html(apostrophe: Str) -> EscapeTable {
   EscapeTable {

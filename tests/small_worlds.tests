@@ -2,8 +2,8 @@
 // every way. Each table that's accepted has to keep its promises on every short text.
 
 import quoting { CharRange, Escape, EscapeTable, Escaper, Fault, Fence, FenceTable, NumericEscape }
-import ./escape_model { model_decode, real_decode }
-import ./helpers { Decoded, joinings }
+import ./escape_model { model_decode }
+import ./helpers { Decoded, joinings, real_decode }
 
 fn small_escape_tables() -> List<EscapeTable> {
   short = joinings(2, ["a", "é", "1"])

@@ -1,5 +1,5 @@
 import quoting { CharRange, EscapeTable, RowTable, Rows, Unencodable, Unwritable }
-import quoting/presets { csv, csv_rows, tsv_rows }
+import quoting/presets { csv, csv_rows, spreadsheet_tsv_rows, tsv_rows }
 import ./helpers { piped_rows, shell_rows }
 
 test "CSV has quotes only where they're needed" {
@@ -39,6 +39,22 @@ test "with no delimiters, fields are escaped, whichever the quoting" {
   expect tsv.write([["a\tb", `C:\x`], [""]]) == `a\tb` + "\t" + `C:\\x` + "\n\n"
   expect tsv.write([["\r\n", `"`]]) == `\r\n` + "\t\"\n"
   expect Rows(piped_rows).write([["a|b", `c\`, "d"]]) == `a\|b|c\\|d` + "\n"
+}
+
+test "any rows come back, however they were written" (samples: List<List<Text>>) {
+  rows = Rows(each(csv_rows, tsv_rows, spreadsheet_tsv_rows, piped_rows))
+  var appended = "", written = List<List<Text>>()
+  for row in samples {
+    if row.is_empty() {
+      expect rows.append(edit appended, row) fails _
+    } else {
+      rows.append(edit appended, row)
+      written.push(row)
+    }
+  }
+
+  expect rows.write(written) == appended
+  expect rows.read(appended) == written
 }
 
 const nul_at_1 = Unencodable { at: 1, reason: :forbidden_char('\u{0}') }
