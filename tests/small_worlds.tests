@@ -1,8 +1,11 @@
 // Tries every small table over a tiny alphabet, where spellings, delimiters and content overlap in
 // every way. Each table that's accepted has to keep its promises on every short text.
 
-import quoting { CharRange, Escape, EscapeTable, Escaper, Fault, Fence, FenceTable, NumericEscape }
+import quoting { CharRange, Escape, EscapeTable, Escaper, Fence, FenceTable, NumericEscape }
+import quoting/presets
+import ./checked_model { Checked, forbidden_places, model_fence, model_result }
 import ./escape_model { model_decode }
+import ./fence_model { model_unfence }
 import ./helpers { Decoded, joinings, real_decode }
 
 fn small_escape_tables() -> List<EscapeTable> {
@@ -84,31 +87,6 @@ test "every small family of fences is refused, or can't be closed early or late"
   expect accepted == 180  // 12 without padding and 24 with it, for each of 5 outer parts.
 }
 
-// The model of a fence's decoder. It writes out each fence of the family that could fit, and tries
-// the longest first.
-fn model_unfence(table: FenceTable, input: Str) -> Decoded {
-  boundaries = List.filled_by(input.size + 1, at => at).filter(at => input.is_boundary(at))
-  var matched: Size = 0
-  for extra in reverse 0..=input.size {
-    marks = "{Char(table.mark)}".repeat(table.min_marks + extra)
-    opening = table.open_before + marks + table.open_after
-    closing = table.close_before + marks + table.close_after
-    matched = max(matched, boundaries.last_where(at => opening.starts_with(input[..at])) else 0)
-    rest = input.strip_prefix(opening) else continue
-    (body, some(after)) =
-      rest.cut_text(closing) else return :fault(Fault { at: input.size, reason: :not_closed })
-
-    if after != "" {
-      return :fault(Fault { at: input.size - after.size, reason: :trailing_text })
-    }
-
-    pad = table.padding.map(byte => "{Char(byte)}") else ""
-    return :text(body.strip_prefix(pad)?.strip_suffix(pad) else body)
-  }
-
-  :fault(Fault { at: matched, reason: :not_opened })
-}
-
 test "every small family of fences reads what the model does, and finds its faults" {
   texts = joinings(3, ["#", "é", "è", " "])  // Two of these begin with the same byte.
   for table in small_fence_tables() {
@@ -121,6 +99,62 @@ test "every small family of fences reads what the model does, and finds its faul
         input = sample.first_bytes(size) + text
         decoded = Decoded.text(fence.decode(input)) catch fault { Decoded.fault(fault) }
         expect decoded == model_unfence(table, input)
+      }
+    }
+  }
+}
+
+fn range(first: Char, last: Char) -> CharRange { CharRange { first, last } }
+
+fn small_bans() -> List<(List<Text>, List<CharRange>)> {
+  texts: List<List<Text>> = [[], [""], ["##", "é\"", "#\"#"]]
+  ranges: List<List<CharRange>> = [
+    [],
+    [range('#', '#')],
+    [range('é', 'é'), range('"', '"')],
+    [range('~', '😀'), range('é', 'ÿ')],
+  ]
+
+  texts.flat_map(forbidden => ranges.map(chars => (forbidden, chars)))
+}
+
+test "an Escaper fails just where the model does, and otherwise ignores what's forbidden" {
+  plain = each(presets.csv, presets.url_component)
+  unchecked = Escaper(plain)
+  texts = joinings(4, ["#", "\"", "é", "è", " "])
+  for (forbidden_texts, forbidden_chars) in small_bans() {
+    escaper = Escaper(EscapeTable { ..plain, forbidden_texts, forbidden_chars })
+    for text in texts {
+      encoded = unchecked.encode(text)
+      checked = Checked.text(escaper.encode_checked(text)) catch why { Checked.failed(why) }
+      expect checked
+        == model_result(forbidden_places(forbidden_texts, forbidden_chars, text), encoded)
+      expect escaper.encode(text) == encoded
+      expect escaper.decode(encoded) == text
+    }
+  }
+}
+
+test "a Fence fails just where the model does, and otherwise ignores what's forbidden" {
+  plain = each(
+    FenceTable { mark: '#', min_marks: 0, open_after: `"`, close_before: `"` },
+    FenceTable { mark: '#', min_marks: 0, close_before: `"`, padding: ' ' },
+    FenceTable { mark: '#', min_marks: 2, padding: ' ' },
+  )
+
+  unchecked = Fence(plain)
+  texts = joinings(5, ["#", "\"", "é", " "])
+  limits: List<Size?> = [none, max(plain.min_marks, 1), 3]
+  for (forbidden_texts, forbidden_chars) in small_bans() {
+    for max_marks in limits {
+      table = FenceTable { ..plain, forbidden_texts, forbidden_chars, max_marks }
+      fence = Fence(table)
+      for text in texts {
+        encoded = unchecked.encode(text)
+        checked = Checked.text(fence.encode_checked(text)) catch why { Checked.failed(why) }
+        expect checked == model_fence(table, encoded, text)
+        expect fence.encode(text) == encoded
+        expect fence.decode(encoded) == text
       }
     }
   }
