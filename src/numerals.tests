@@ -17,7 +17,7 @@ test "a fixed width takes exactly that many digits, in either case" {
   expect numerals.read(each("%f", "%fg", "%+f", "ff", ""), 0) is none
 }
 
-test "any other number runs to its suffix" {
+test "a number with no width runs to its suffix" {
   numerals = Numerals("&#", ";", :decimal, none, 255)
   expect numerals.read("&#0000000000000000000000065;1", 0) == (65, 28)
   expect numerals.read("&#18446744073709551681;", 0) is some((number, 23)) and number > 0x10_ffff

@@ -10,7 +10,7 @@ test "a row is appended to whatever is there" {
   expect out == "keep\r\na,\",\"\r\n"
 }
 
-test "a row begins after the ending that the text lacked" {
+test "an appended row begins after the ending that the text lacked" {
   csv = Rows(csv_rows)
   var out = "id,name\r\n12,Ann"
   csv.append(edit out, ["13", "Bob"])
@@ -19,13 +19,13 @@ test "a row begins after the ending that the text lacked" {
   expect csv.read_at(out, 17) is some((row, 25)) and row == ["13", "Bob"]
 }
 
-test "a quoted field doesn't run into the quotation before it" {
+test "an appended quoted field doesn't run into the quotation before it" {
   var out: Text = `"a"`
   Rows(csv_rows).append(edit out, ["b,c"])
   expect out == "\"a\"\r\n\"b,c\"\r\n"
 }
 
-test "an empty last field stays empty" {
+test "an empty last field stays empty when a row is appended" {
   var out = "a\t"
   Rows(tsv_rows).append(edit out, ["c"])
   expect out == "a\t\nc\n"
@@ -106,7 +106,7 @@ test "appending to CSV leaves a last CR as a fault" {
   expect csv.read(out) fails RowFault { at: 1, reason: :unquoted('\r'), row: 0, field: 0 }
 }
 
-test "nor does it notice an escape or a closing delimiter that ends like an ending" {
+test "appending doesn't notice an escape or a closing delimiter that ends like an ending" {
   (fields, before) = each(
     (
       EscapeTable { ..tsv_rows.fields, aliases: [Escape { char: '\n', spelling: "\\\n" }] },

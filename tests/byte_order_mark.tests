@@ -120,7 +120,7 @@ test "with no quotes to use, an extra byte order mark is written for the reader 
   expect_written(tsv_rows, [["{bom}{bom}"]], "{bom}{bom}{bom}\n")
 }
 
-test "so it is where the table's own U+FEFF would come first" {
+test "an extra byte order mark is written where the table's own U+FEFF would come first" {
   expect_written(RowTable { ..csv_rows, separator: '\u{feff}' }, [["", "a"]], "{bom}{bom}a\r\n")
 
   fields = EscapeTable { ..presets.csv, open: bom }

@@ -12,7 +12,7 @@ test "a raw string in Rust can't carry a CR, which plain encoding still writes" 
   expect fence.encode_checked("é\r\n") fails Unencodable { at: 2, reason: :forbidden_char('\r') }
 }
 
-test "nor can it carry a character that changes the direction of text" {
+test "a raw string in Rust can't carry a character that changes the direction of text" {
   fence = Fence(presets.rust_raw)
   expect fence.encode("a\u{202e}b") == "r\"a\u{202e}b\""
   expect fence.decode("r\"a\u{202e}b\"") == "a\u{202e}b"
@@ -27,7 +27,7 @@ test "nor can it carry a character that changes the direction of text" {
   }
 }
 
-test "it can carry their neighbors, and a mark of direction" {
+test "a raw string in Rust can carry U+200F, and the neighbors of its forbidden ranges" {
   text = each("\u{200f}", "\u{2029}", "\u{202f}", "\u{2065}", "\u{206a}")
   expect Fence(presets.rust_raw).encode_checked(text) == "r\"{text}\""
 }
@@ -102,7 +102,7 @@ test "inline code can't be empty or hold a line break, which plain encoding stil
   expect span.decode(span.encode(text)) == text
 }
 
-test "the other presets forbid nothing" (text: Text) {
+test "JSON, a CSV field and a URL component forbid nothing" (text: Text) {
   escaper = Escaper(each(presets.json, presets.csv, presets.url_component))
   sample = each(text, ".", "\u{0}\r")
   expect escaper.encode_checked(sample) == escaper.encode(sample)

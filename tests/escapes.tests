@@ -42,7 +42,7 @@ test "quotations can be written into a line, and read from it one at a time" {
   expect escaper.decode_at(line, 11) fails Fault { at: 11, reason: :not_opened }
 }
 
-test "a fault is reported where the first one is" {
+test "a malformed quotation is reported at its first fault" {
   escaper = Escaper(backslashes)
   expect escaper.decode("") fails Fault { at: 0, reason: :not_opened }
   expect escaper.decode(`"é\"`) fails Fault { at: 5, reason: :not_closed }
@@ -74,7 +74,7 @@ test "an escape may be repeated exactly" {
   expect Escaper(repeats).encode("<&") == "&lt;&amp;"
 }
 
-test "an alias is held to the same rules" {
+test "an alias is refused if it's ambiguous, or if content could imitate it" {
   expect Escaper(EscapeTable {
     ..entities,
     aliases: [escape('"', "&amp")],

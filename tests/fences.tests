@@ -48,7 +48,7 @@ test "a fence may be longer than it had to be, and shorter ones inside it are co
   expect Fence(brackets).decode("[===[]]]==]]====]]===]") == "]]]==]]====]"
 }
 
-test "a fault is reported where the first one is" {
+test "a malformed fence is reported at its first fault" {
   expect Fence(block).decode("\na\n") fails Fault { at: 0, reason: :not_opened }
   expect Fence(block).decode("~~\na\n~~") fails Fault { at: 2, reason: :not_opened }
   expect Fence(block).decode("~~~a\n~~~") fails Fault { at: 3, reason: :not_opened }

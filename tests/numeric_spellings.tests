@@ -30,7 +30,7 @@ test "a spelling that's a number is written just as it was given" {
   expect Escaper(html("&#0039;")).encode("'") == "&#0039;"
 }
 
-test "any other spelling that begins as a number does is refused" {
+test "a spelling that begins as a number does is refused, unless it's just its own character's" {
   spelling = each("&#34;", "&#39", "&#39;x", "&#39;&#39;")
   expect Escaper(html(spelling)) fails :ambiguous_with_number(named) and named == spelling
 }

@@ -52,7 +52,7 @@ test "what follows a field may not make its closing delimiter the start of an es
   expect Rows(RowTable { ..shell_rows, ending: ";\\" }) succeeds
 }
 
-test "that goes for an alias too, and a whole character has to match" {
+test "a separator may not make the closing delimiter the start of an alias, by whole characters" {
   fields = EscapeTable { ..csv, aliases: [Escape { char: 'e', spelling: `"é` }] }
   expect Rows(RowTable { ..csv_rows, fields, separator: 'é' }) fails :closing_runs_on('é')
   expect Rows(RowTable { ..csv_rows, fields, separator: 'è' }) succeeds
@@ -64,7 +64,7 @@ fn numbered(prefix: Str, separator: Char) -> RowTable {
   RowTable { ..csv_rows, fields: EscapeTable { open: `"`, close: `"`, numeric }, separator }
 }
 
-test "and it goes for a number's prefix, and its first digit" {
+test "a separator may not make the closing delimiter the start of a number" {
   expect Rows(numbered(`",#`, ',')) fails :closing_runs_on(',')
   expect Rows(numbered(`"`, '7')) fails :closing_runs_on('7')
   expect Rows(numbered(`"`, '8')) succeeds
@@ -88,7 +88,7 @@ test "words for the shell can't be quoted only when needed" {
   expect Rows(RowTable { ..shell_rows, quoting: :when_needed }) fails :bare_fields
 }
 
-test "nor can any texts that must be quoted, even with no delimiters" {
+test "fields that must be quoted can't be quoted only when needed, even with no delimiters" {
   usual = each(csv_rows, tsv_rows)
   strict = RowTable { ..usual, fields: EscapeTable { ..usual.fields, must_be_quoted: true } }
   expect Rows(RowTable { ..strict, quoting: :when_needed }) fails :bare_fields
@@ -96,7 +96,7 @@ test "nor can any texts that must be quoted, even with no delimiters" {
     == Rows(RowTable { ..usual, quoting: :always }).write([["a", ""]])
 }
 
-test "no other preset's texts must be quoted, and by default none must" {
+test "must_be_quoted is off by default, and in every preset but the shell's" {
   table = each(
     EscapeTable {},
     presets.json,

@@ -35,7 +35,7 @@ test "every small table for rows is refused just if the model refuses it" {
   }
 }
 
-test "so it is if its texts must be quoted" {
+test "every small table whose fields must be quoted is refused just if the model refuses it" {
   kind = each(Quoting.all)
   for usual in small_row_tables() {
     fields = EscapeTable { ..usual.fields, must_be_quoted: true }
@@ -70,7 +70,7 @@ test "every small table reads what the model does, and finds its faults" {
   }
 }
 
-test "the presets read what the model does, on longer inputs" {
+test "the presets for rows read what the model does, on longer inputs" {
   (table, parts) = each(
     (presets.csv_rows, ["é", `"`, ",", "\r", "\n"]),
     (presets.tsv_rows, ["t", `\`, "\t", "\r", "\n"]),

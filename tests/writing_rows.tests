@@ -28,7 +28,7 @@ test "it's the table's own separator that needs quotes" {
   expect Rows(RowTable { ..csv_rows, separator: ';' }).write([["1,5", "a;b"]]) == "1,5;\"a;b\"\r\n"
 }
 
-test "so does any character of any ending, what's escaped, and the opening's first character" {
+test "any character of any ending, what's escaped, and the opening's first character need quotes" {
   fields = EscapeTable { ..presets.json, open: `«"` }
   rows = Rows(RowTable { ..csv_rows, fields, other_endings: ["<é>"] })
   expect rows.write([["é", "a«", "\u{1}", `\`, "è/"]]) == `«"é",«"a«",«"\u0001",«"\\",è/` + "\r\n"
@@ -72,7 +72,7 @@ test "writing fails at a row with no fields" {
   expect Rows(shell_rows).write([["ok"], []]) fails Unwritable { row: 1, reason: :no_fields }
 }
 
-test "writing fails at whichever comes first" {
+test "writing fails at the first row with no fields, or field that's ruled out" {
   rows = Rows(shell_rows)
   expect rows.write([[], ["\u{0}"]]) fails Unwritable { row: 0, reason: :no_fields }
   expect rows.write([["a\u{0}\u{0}", "\u{0}"], []]) fails Unwritable {
