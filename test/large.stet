@@ -1,25 +1,11 @@
-// Runs large, awkward texts and malformed inputs through the built package. Each takes well under a
-// second, and would take hours if the work grew with the square of its size, so the limit needn't
-// be a close one.
+// Runs large, awkward texts and malformed inputs through the built package.
 
 import quoting {
   CharRange, EscapeTable, Escaper, Fault, Fence, FenceTable, NumericEscape, Reason, Restriction,
   Unencodable,
 }
 import quoting/presets
-
-const size = 8_000_000
-const time_limit = 60s
-
-fn repeated(part: Str) -> Text { part.repeat(size / part.size) }
-
-fn timed(name: Str, run: fn() -> Bool) -> Bool {
-  start = Clock.monotonic()
-  is_right = run()
-  elapsed = Clock.monotonic() - start
-  Console.print("{name}: {if is_right { "right" } else { "WRONG" }} in {elapsed.ms()} ms")
-  is_right and elapsed < time_limit
-}
+import ./timing { fails_with, repeated, size, timed }
 
 fn escapes(name: Str, escaper: Escaper, text: Str) -> Bool {
   timed(name, () => (escaper.decode(escaper.encode(text)) == text) catch _ { false })
@@ -106,10 +92,7 @@ fn rejects(
   reason: Reason,
 ) -> Bool {
   input = before + after
-  timed(name, () => {
-    _ = decode(input) catch fault { return fault == Fault { at: before.size, reason } }
-    false
-  })
+  fails_with(name, Fault { at: before.size, reason }, () => decode(input))
 }
 
 fn malformed_escapes_pass() -> Bool {
@@ -220,10 +203,7 @@ fn rules_out(
   reason: Restriction,
 ) -> Bool {
   text = before + after
-  timed(name, () => {
-    _ = encode(text) catch why { return why == Unencodable { at: before.size, reason } }
-    false
-  })
+  fails_with(name, Unencodable { at: before.size, reason }, () => encode(text))
 }
 
 fn checked_texts_pass() -> Bool {

@@ -1,22 +1,10 @@
-// Runs large, awkward rows and malformed inputs through the built package. Each takes about a
-// second at most, and would take hours if the work grew with the square of its size.
+// Runs large, awkward rows and malformed inputs through the built package.
 
 import quoting { Reason, RowFault, RowTable, Rows }
 import quoting/presets
+import ./timing { fails_with, repeated, size, timed }
 
-const size = 8_000_000
-const time_limit = 60s
 const bom = "\u{feff}"  // The byte order mark.
-
-fn repeated(part: Str) -> Text { part.repeat(size / part.size) }
-
-fn timed(name: Str, run: fn() -> Bool) -> Bool {
-  start = Clock.monotonic()
-  is_right = run()
-  elapsed = Clock.monotonic() - start
-  Console.print("{name}: {if is_right { "right" } else { "WRONG" }} in {elapsed.ms()} ms")
-  is_right and elapsed < time_limit
-}
 
 // Appending or reading one row mustn't cost anything for those around it, nor may a failed append.
 fn round_trips_row_by_row(format: Rows, rows: [List<Text>]) -> Bool {
@@ -81,10 +69,7 @@ fn rejects(
 ) -> Bool {
   input = before + after
   expected = RowFault { at: before.size, reason, row, field }
-  timed(name, () => {
-    _ = format.read(input) catch fault { return fault == expected }
-    false
-  })
+  fails_with(name, expected, () => format.read(input))
 }
 
 fn malformed_rows_pass() -> Bool {
