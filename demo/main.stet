@@ -1,5 +1,5 @@
-// A tour of the package: a table of your own, a fault, a refused table, a CSV row by hand, whole
-// rows and a fence.
+// A tour of the package: a table of your own, a fault, a refused table, a quotation inside a
+// longer line, rows and a fence.
 
 import quoting { CharRange, Escape, EscapeTable, Escaper, Fence, NumericEscape, Rows }
 import quoting/presets
@@ -25,17 +25,16 @@ fn show_own_table() {
   _ = Escaper(EscapeTable { ..log_field, close: ")" }) catch why { Console.print("refused: {why}") }
 }
 
-fn show_csv_row() {
-  csv = Escaper(presets.csv)
-  var row = ""
-  for index, field in [`12" vinyl`, "jazz, live"] {
-    if index > 0 { row.add(",") }
-    csv.encode_into(edit row, field)
-  }
+fn show_quotation_in_line() {
+  escaper = Escaper(log_field)
+  var line = "path="
+  start = line.size
+  escaper.encode_into(edit line, "rows[0]")
+  line.add(" status=ok")
+  Console.print(line)
 
-  Console.print(row)
-  (first, end) = csv.decode_at(row, 0)
-  Console.print("the first field is {first}, and ends at byte {end}")
+  (path, end) = escaper.decode_at(line, start)
+  Console.print("the path is {path}, and ends at byte {end}")
 }
 
 fn show_rows() {
@@ -54,7 +53,7 @@ fn show_fence() {
 
 fn main() {
   show_own_table()
-  show_csv_row()
+  show_quotation_in_line()
   show_rows()
   show_fence()
 }

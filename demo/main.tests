@@ -9,8 +9,8 @@ test "the tour prints what it should" {
     "rows[0]\tok",
     "malformed at byte 5: unknown or malformed escape",
     "refused: content could close the quotation, since `)` isn't escaped",
-    `"12"" vinyl","jazz, live"`,
-    `the first field is 12" vinyl, and ends at byte 12`,
+    `path=[rows[0\]] status=ok`,
+    `the path is rows[0], and ends at byte 15`,
     "12,Ann",
     `13,"Smith, J"`,
     "malformed in row 1, field 1, at byte 12: a field that holds `\"` has to be quoted",

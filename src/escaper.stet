@@ -31,7 +31,8 @@ pub data EscapeTable {
   aliases: List<Escape> = [],
   // More characters to escape, by number. Any character may be read in this form.
   numeric: NumericEscape? = none,
-  // What the format can't carry, as whole texts and as characters. Only `encode_checked` looks.
+  // What the format can't carry, as whole texts and as characters. `encode_checked` fails for
+  // these, and so does writing or appending rows. `encode`, decoding and reading rows ignore them.
   forbidden_texts: List<Text> = [],
   forbidden_chars: List<CharRange> = [],
   // Whether the format gives bare text another meaning, as a shell does. A table for rows of these
