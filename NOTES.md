@@ -28,17 +28,14 @@ None.
 - The decoder rejects a character that the table escapes if it appears raw. It accepts a numeric
   escape for any character, hex digits in either case, and leading zeros where there's no width.
 - A lone surrogate, overlong or incomplete UTF-8, and a number past U+10FFFF are faults.
-- A quotation or a fence that's never closed is reported at the end of the input. An escape that's
-  cut short is reported where it begins, and so is part of an Escaper's closing delimiter.
+- A quotation that's never closed is reported at the end of the input. An escape that's cut short is
+  reported where it begins, and so is part of an Escaper's closing delimiter.
 - Where an escape begins with the whole closing delimiter, a spelling that's cut short is read as
   that delimiter, and the rest is trailing text. A number that has a digit already is a bad escape,
   even for `decode_at`, as in `'a'7` where `'` is also the prefix of three-digit numbers.
-- A few harmless tables are refused. The *first* character of the closing delimiter and of every
-  escape has to be escaped, even where escaping a later one would do, as with the `>` of `]]>`. And
-  a width has to hold all of its ranges, even a character that has a spelling.
+- A numeric escape's width has to hold all of its ranges, even a character that has a spelling.
 - A character that can't be read is a `bad_escape` if some escape begins with it, and otherwise
   `unescaped`. If a whole number begins there, the reason is `not_a_character`.
-- A wrong opening is reported at the first character that differs.
 - What a table forbids applies to the text that's encoded, and not to the table's own delimiters,
   spellings or padding, or to a Markdown block's language.
 - An escape or an ending that's repeated exactly is accepted.
@@ -46,10 +43,6 @@ None.
 - Content that a fence decodes is a slice of the input, and isn't copied.
 - If my text ends with just part of an ending, appending adds the whole written one. So a last CR is
   still a fault in CSV, but with `tsv_rows` the added LF makes it an ending.
-- A table that skips the byte order mark may still use U+FEFF as its separator, or in an ending, a
-  delimiter or an escape. At byte 0 it's the mark.
 - Part of an ending, such as a lone CR in CSV, is a fault where it begins, even at the input's end.
   It's `trailing_text` after a quotation, `unquoted` in a bare field, and `unescaped` where there
   are no delimiters.
-- A table for rows that has no delimiters writes the same with either kind of quoting. Even so, if
-  its texts must be quoted, it's refused with `:when_needed`, and accepted with `:always`.
