@@ -12,7 +12,7 @@ import ./fault { Fault, Reason, expect_end, is_wrong_opening, pass_opening }
 import ./forbidden { Forbidden, Restriction, Unencodable }
 import ./numerals { Numerals }
 import ./numeric { Numeric, NumericEscape, bytes_of, number_begins, numbers_move }
-import ./proofs/bytes { is_moved, max_size, part_moves, parts_appear }
+import ./proofs/bytes { is_moved, max_size, parts_appear }
 import ./refusal { Refusal }
 import ./rules/restrictions { comes_first, escaper_rules_out, is_carried, is_first_ruled_out }
 import ./rules/tables {

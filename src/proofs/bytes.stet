@@ -23,9 +23,3 @@ pub spec fn is_copied(input: [u8], other: [u8], at: Int, shift: Int) -> Bool {
 pub spec fn is_moved(input: [u8], other: [u8], at: Int, shift: Int) -> Bool {
   is_copied(input, other, at, shift) and other.size == input.size + shift
 }
-
-pub proof fn part_moves(input: [u8], other: [u8], at: Int, shift: Int, part: [u8]) {
-  require is_moved(input, other, at, shift)
-
-  claim appears_at(input, part, at) == appears_at(other, part, at + shift)
-}

@@ -28,13 +28,15 @@ proof fn not_closed_at(fence: Fence, rest: [u8], count: Int, body: [u8], at: Int
   before = fence.table.close_before.bytes
   if not appears_at(rest, closing, at) { return }
   if count == 0 {
+    // With no marks, the body would have to hold the closing fence's first byte.
     prove rest[at] == closing[0] and rest[at] == body[at]
     return
   }
 
+  first = at + before.size
+
   // Its marks would have to lie inside the body, or cross the byte that's just before the real
   // ones.
-  first = at + before.size
   prove every index in first..first + count { rest[index] == mark } by {
     prove rest[index] == closing[index - at]
   }
@@ -42,11 +44,13 @@ proof fn not_closed_at(fence: Fence, rest: [u8], count: Int, body: [u8], at: Int
   if first + count <= body.size {
     prove has_run(body, mark, first, count)
   } else if before.size == 0 {
+    // That byte is the body's last, which isn't a mark.
     prove rest[body.size - 1] == body[body.size - 1]
   } else {
     crossed = max(first, body.size)
-    prove rest[crossed] == closing[crossed - body.size]
-    prove rest[crossed] == before[crossed - body.size]
+
+    // One of them would be in the real `close_before`, which has no mark.
+    prove rest[crossed] == closing[crossed - body.size] == before[crossed - body.size]
   }
 }
 

@@ -107,6 +107,7 @@ pub proof fn numbers_move(
         numeric.spells(other, at + shift, end + shift, char)
       }
     } by {
+      // The first of the pair has the same bytes in both places.
       number_moves(numeric.numerals, input, other, at, shift, next, high_of(point))
 
       // The second of the pair moves for the same reason.

@@ -53,6 +53,7 @@ proof fn field_stays(format: Rows, input: Str, longer: Str, at: Int, stop: Int, 
 
   prove every index in 0..input.size { char_in(input, index) == char_in(longer, index) }
 
+  // A field that stopped at the input's end now stops at the added ending.
   if stop == input.size { ending_is_added(format, input, longer) }
   field_end_stops(format, longer, stop)
   if format.opener is none {

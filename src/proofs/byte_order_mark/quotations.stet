@@ -73,5 +73,4 @@ pub proof fn quotation_moves(
 
   stop = end - escaper.close.size
   content_moves(escaper, input, other, at + escaper.open.size, shift, stop, text)
-  part_moves(input, other, at, shift, escaper.open)
 }
